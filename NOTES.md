@@ -1,0 +1,25 @@
+# Notes
+
+## Open questions
+SPEC.md is a short brief, so these were decided here.
+
+- **Is there one home advantage, or one for each group?** There's one for the whole league. So a
+  game in one group can move the ratings, and even the leader, of another.
+- **Who is "the leader" if there's a tie, or several groups?** The leaders are all the teams that
+  rank first in their own group. A game changes the leader if the same scores without it have a
+  different set of leaders. That includes making or breaking a tie, splitting a group so that the
+  other part gets a leader of its own, and leaving a leader with no games.
+- **What does "best connect" mean?** With several groups, it's the match that lets the most pairs
+  of teams be compared. With one, it's the match between the two most weakly linked teams that
+  haven't met. The scores play no part in it.
+
+## Rules that must always hold
+1. Teams with no chain of games between them are never ranked against each other.
+2. No other ratings and home advantage match the margins better, by the sum of squared errors. A
+   home advantage is only given if the schedule can tell it apart from the teams' strength.
+3. The ratings in each group sum to zero, and each rating is exactly its results plus its
+   opposition.
+4. Two teams share a rank only if their ratings are exactly equal. Rounding never decides a rank.
+5. The order of the results never changes what's printed.
+6. A game is listed as changing the leader if, and only if, deleting it really does.
+7. The suggested match has never been played, and it joins two groups if there's more than one.
