@@ -1,0 +1,48 @@
+// ratings [FILE]
+//
+// Reads a league's scores from the named file, or from standard input, and prints its report.
+import cli
+import io
+import system
+import ./scores
+
+// Rates a league's teams from their score margins. FILE, or standard input, has a line for each
+// game: home team, home score, away team, away score. Add ", neutral" if neither was at home.
+data Options { file: cli.FileOrDash? }
+
+Options is cli.Cli { file as "FILE" }
+
+// The ways that a run can fail. Each one holds the message for the user.
+type Failure = bad_scores(Text) | read_failed(Text) | write_failed(Text)
+
+fn read_results(file: cli.FileOrDash?) -> List<scores.Result> {
+  input = io.reader_or_stdin(file?.path()).read_all() catch e { fail Failure.read_failed("{e}") }
+  text = input.utf8() else fail Failure.bad_scores("the scores aren't UTF-8 text")
+  scores.parse(text) catch e { fail Failure.bad_scores("line {e.line}: {e.message}") }
+}
+
+fn run(options: Options) {
+  results = read_results(options.file)
+  output = "{results.size.with_noun("game", "games")}.\n"
+  io.with_stdout(printer => printer(output)) catch e {
+    fail Failure.write_failed("the output is incomplete: {e.text()}")
+  }
+}
+
+// Prints the message on standard error, with any control characters escaped, and returns the code.
+fn report_error(exit_code: u8, message: Str) -> u8 {
+  io.report(exit_code, "ratings: {system.unquoted_line(message)}")
+}
+
+fn main() -> u8 {
+  options = cli.read<Options>("ratings") catch e { return cli.report(e) }
+  run(options) catch failure {
+    return match failure {
+      :bad_scores(message) => report_error(1, message)
+      :read_failed(message) => report_error(2, message)
+      :write_failed(message) => report_error(3, message)
+    }
+  }
+
+  0
+}

@@ -1,0 +1,110 @@
+// Reads the organizer's scores, which are CSV with a row for each game.
+import csv
+import unicode
+
+pub type Score = Int where it >= 0
+
+// One game as it was entered. At a neutral venue, `home` is only the team that was named first.
+pub data Result { home: Text, away: Text, home_score: Score, away_score: Score, is_neutral: Bool }
+
+pub Result is Ordered
+
+pub table Problem  | message: Str {
+  wrong_cell_count | "expected home team, home score, away team, away score"
+  blank_name       | "a team's name is blank"
+  unsafe_name      | "a team's name has a control character"
+  plays_itself     | "a team can't play itself"
+  bad_score        | "a score must be a whole number, 0 or more"
+  huge_score       | "a score must be less than 2^63"
+  bad_venue        | "the fifth cell must be \"neutral\" or blank"
+}
+
+pub data InvalidLine { line: Int, message: Text }
+
+const headings: List<Text> = ["home", "home score", "away", "away score", "venue"]
+
+// Two spellings name the same team if they have the same key. Names are also listed in its order.
+pub fn team_key(name: Str) -> Text {
+  var visible = ""
+  for character in name.chars {
+    if not unicode.is_default_ignorable(character) { visible.push_char(character) }
+  }
+
+  unicode.name_key(unicode.words(visible).join(" "))
+}
+
+fn parse_name(cell: Str) -> Text {
+  name = unicode.words(cell).join(" ")
+  if team_key(name).is_empty() { fail Problem.blank_name }
+  if name.char_list().any(character => character.is_unsafe_to_print()) { fail Problem.unsafe_name }
+  name
+}
+
+fn parse_score(cell: Str) -> Score {
+  if cell.is_empty() or not cell.bytes.all(byte => byte.is_digit()) { fail Problem.bad_score }
+  number = cell.to_int() else fail Problem.huge_score
+  Score.of(number) else panic("digits can't spell a negative number")
+}
+
+fn parse_is_neutral(cell: Str) -> Bool {
+  match cell.lower_ascii() {
+    "" => false
+    "neutral" => true
+    else => fail Problem.bad_venue
+  }
+}
+
+fn parse_result(cells: [Text]) -> Result {
+  if cells.size is not 4 | 5 { fail Problem.wrong_cell_count }
+  home = parse_name(cells[0])
+  away = parse_name(cells[2])
+  if team_key(home) == team_key(away) { fail Problem.plays_itself }
+  Result {
+    home,
+    away,
+    home_score: parse_score(cells[1]),
+    away_score: parse_score(cells[3]),
+    is_neutral: cells.size == 5 and parse_is_neutral(cells[4]),
+  }
+}
+
+fn is_heading(cells: [Text]) -> Bool {
+  cells.size is 4 | 5 and cells.map(cell => team_key(cell)) == headings[..cells.size]
+}
+
+// Fails at the first mistake, since ratings that left out a game would look just as convincing.
+pub fn parse(text: Str) -> List<Result> {
+  strict = csv.repair(text, ',', csv.Leniency { trim_around_quotes: true, allow_lone_cr: true })
+  var reader = csv.reader(strict, ','), results = List<Result>()
+  while (reader.next() catch e {
+    fail InvalidLine { line: e.line, message: "{e.kind.message()}" }
+  }) {
+    cells = reader.row.map(cell => copy unicode.trim(cell))
+    if cells.all(cell => cell.is_empty()) or is_heading(cells) { continue }
+    results.push(parse_result(cells) catch problem {
+      fail InvalidLine { line: reader.line, message: problem.message }
+    })
+  }
+
+  results
+}
+
+// Gives each team the spelling that was used most often, or the first in byte order if they tie.
+pub fn unify_spellings(results: [Result]) -> List<Result> {
+  var uses = Map<Text, Int>()
+  for result in results {
+    uses.increment(result.home)
+    uses.increment(result.away)
+  }
+
+  var chosen = Map<Text, Text>(), respelled = Map<Text, Text>()
+  for entry in uses.entry_list().sorted_by(entry => (-entry.value, entry.key[..])) {
+    respelled[entry.key] = chosen.get_or_insert(team_key(entry.key), entry.key)
+  }
+
+  results.map(result => Result {
+    ..result,
+    home: respelled.get(result.home) else panic("every name was counted"),
+    away: respelled.get(result.away) else panic("every name was counted"),
+  })
+}

@@ -1,0 +1,60 @@
+import tasks
+
+fn game(home: Str, home_score: Score, away: Str, away_score: Score) -> Result {
+  Result { home, away, home_score, away_score, is_neutral: false }
+}
+
+fn mistake(text: Str) -> Text {
+  _ = parse(text) catch e { return "{e.line}: {e.message}" }
+  "none"
+}
+
+test "reads a game from each row, and keeps repeats" {
+  expect parse("Ash,3,Elm,1\nAsh,3,Elm,1,\nElm,0,Oak,0,Neutral") == [
+    game("Ash", 3, "Elm", 1),
+    game("Ash", 3, "Elm", 1),
+    Result { ..game("Elm", 0, "Oak", 0), is_neutral: true },
+  ]
+}
+
+test "reads what a spreadsheet or a person writes" {
+  text = "\u{feff}Home,Home score,Away,Away score,Venue\r\n,,,,\r\n\r\n Schalke  04 , 2, \"Elm, Old\" ,1\r\n"
+  expect parse(text) == [game("Schalke 04", 2, "Elm, Old", 1)]
+  expect parse("Home,1,Away,2") == [game("Home", 1, "Away", 2)]
+  expect parse("").is_empty()
+}
+
+test "names the line of the first mistake" {
+  expect mistake("Ash,1,Elm,0\n\nAsh,1,Elm\nx") == "3: {Problem.wrong_cell_count.message}"
+  expect mistake("Ash,1,Elm,0,neutral,x") == "1: {Problem.wrong_cell_count.message}"
+  expect mistake("Ash,1,{each("", " ", "\u{200b}")},0") == "1: {Problem.blank_name.message}"
+  expect mistake("A\u{1b}[2J,1,Elm,0") == "1: {Problem.unsafe_name.message}"
+  expect mistake("Ash,1, ASH,0") == "1: {Problem.plays_itself.message}"
+  expect mistake("Ash,{each("", "-1", "+1", "1.5", "Elm")},Elm,0")
+    == "1: {Problem.bad_score.message}"
+  expect mistake("Ash,1,Elm,9223372036854775808") == "1: {Problem.huge_score.message}"
+  expect mistake("Ash,1,Elm,9223372036854775807") == "none"
+  expect mistake("Ash,1,Elm,0,away") == "1: {Problem.bad_venue.message}"
+  expect mistake("Ash,1,Elm,0\n\"Ash,1,Elm,0") == "2: a quote isn't closed"
+}
+
+test "a team's spellings become its commonest one" {
+  results = parse("CAFÉ,1,ash,0\nCafé,2,Ash,0\nCafé,3,Cafe,0\nCafe\u{301}\u{200b},4,Oak,0")
+  expect unify_spellings(results) == [
+    game("Café", 1, "Ash", 0),
+    game("Café", 2, "Ash", 0),
+    game("Café", 3, "Cafe", 0),
+    game("Café", 4, "Oak", 0),
+  ]
+}
+
+test "damaged input is read or refused, with no panic or hang" (position: u16, new_byte: u8?) {
+  var input =
+    copy "home,home score,away,away score\nAsh,3,\"Elm, Old\",1,neutral\r\nÉ,0,Ash,2\n".bytes
+  index = Int(position) % input.size
+  if new_byte is some(byte) { input[index] = byte } else { input.truncate(index) }
+  _ = tasks.isolated(
+    limits: tasks.Limits { cpu: :total(1s), memory: 1 << 28 },
+    () => mistake(input.utf8_lossy()),
+  )
+}
