@@ -4,6 +4,7 @@
 import cli
 import io
 import system
+import ./report
 import ./scores
 
 // Rates a league's teams from their score margins. FILE, or standard input, has a line for each
@@ -23,7 +24,7 @@ fn read_results(file: cli.FileOrDash?) -> List<scores.Result> {
 
 fn run(options: Options) {
   results = read_results(options.file)
-  output = "{results.size.with_noun("game", "games")}.\n"
+  output = report.text(results)
   io.with_stdout(printer => printer(output)) catch e {
     fail Failure.write_failed("the output is incomplete: {e.text()}")
   }

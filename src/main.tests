@@ -9,7 +9,7 @@ fn with_tool(scene: fn()) {
 
 test "reads a file or standard input" with scenarios {
   with_tool(() => {
-    expected = CommandResult { stdout: "1 game.\n" }
+    expected = CommandResult { stdout: "2 teams, 1 game.\n" }
     expect run_command("scores.csv") == expected
     expect run_command("", input: one_game) == expected
     expect run_command("-", input: one_game) == expected

@@ -6,6 +6,7 @@ pub type Score = Int where it >= 0
 
 // One game as it was entered. At a neutral venue, `home` is only the team that was named first.
 pub data Result { home: Text, away: Text, home_score: Score, away_score: Score, is_neutral: Bool }
+  where home != away
 
 pub Result is Ordered
 

@@ -19,7 +19,7 @@ expect_text() {
 }
 
 printf 'Ash,3,Elm,1\n' > in
-printf '1 game.\n' > expected
+printf '2 teams, 1 game.\n' > expected
 expect_exit 0 "$PROGRAM" in
 diff expected out
 
