@@ -1,0 +1,16 @@
+fn fraction(numerator: Int, denominator: Int) -> Fraction {
+  Fraction { numerator: Integer.from_int(numerator), denominator: Integer.from_int(denominator) }
+}
+
+expect fraction(1, 6).add(fraction(1, 3)).reduced() == fraction(1, 2)
+expect fraction(1, 6).sub(fraction(1, 2)).reduced() == fraction(-1, 3)
+expect fraction(0, 7).reduced() == Fraction.zero()
+expect fraction(-1, 2).over(fraction(3, 4))?.reduced() == fraction(-2, 3)
+expect fraction(1, 2).over(Fraction.zero()) is none
+expect lcm(Integer.from_int(4), Integer.from_int(6)) == Integer.from_int(12)
+
+test "fractions that no float tells apart still compare correctly" {
+  large = Int.max_value()
+  expect fraction(large - 2, large - 1).compare(fraction(large - 1, large)) == -1
+  expect fraction(large, large).compare(fraction(1, 1)) == 0
+}
