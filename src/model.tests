@@ -1,4 +1,5 @@
 // A slow and obvious version of the spec, which shares no logic with the program.
+import big { Integer }
 import ./scores { Result }
 
 pub fn teams(results: [Result]) -> List<Text> {
@@ -16,4 +17,85 @@ pub fn linked_to(results: [Result], team: Str) -> List<Text> {
   }
 
   reached.keys().sorted()
+}
+
+// A fraction in lowest terms, with a positive bottom. The tests' leagues are small enough for Ints.
+pub data Ratio { top: Int, bottom: Int }
+
+pub fn ratio(top: Int, bottom: Int) -> Ratio {
+  common = top.gcd(bottom) * bottom.sign()
+  Ratio { top: top / common, bottom: bottom / common }
+}
+
+pub fn big_ratio(top: Integer, bottom: Integer) -> Ratio {
+  ratio(top.to_int() else panic("it's small"), bottom.to_int() else panic("it's small"))
+}
+
+pub fn Ratio.plus(self, other: Ratio) -> Ratio {
+  ratio(@top * other.bottom + other.top * @bottom, @bottom * other.bottom)
+}
+
+pub fn Ratio.minus(self, other: Ratio) -> Ratio { @plus(ratio(-other.top, other.bottom)) }
+
+pub fn Ratio.times(self, other: Ratio) -> Ratio { ratio(@top * other.top, @bottom * other.bottom) }
+
+pub fn Ratio.exceeds(self, other: Ratio) -> Bool { @minus(other).top > 0 }
+
+// Solves by Gauss-Jordan elimination. Each row has its coefficients and then its right-hand side.
+// Returns none if there's more than one solution.
+fn eliminate(equations: [List<Int>], unknowns: Size) -> List<Ratio>? {
+  var rows = equations.map(row => row.map(entry => ratio(entry, 1)))
+  for column in 0..unknowns {
+    offset = try rows[column..].find_where(row => row[column].top != 0)
+    rows.swap(column, column + offset)
+    scale = ratio(rows[column][column].bottom, rows[column][column].top)
+    pivot = rows[column].map(entry => entry.times(scale))
+    rows =
+      rows.map(row => List.filled_by(row.size, at => row[at].minus(row[column].times(pivot[at]))))
+    rows[column] = pivot
+  }
+
+  rows[..unknowns].map(row => row[unknowns])
+}
+
+pub fn side(game: Result, team: Str) -> Int {
+  if game.home == team { 1 } else if game.away == team { -1 } else { 0 }
+}
+
+// Solves the textbook's normal equations for the whole league at once, with a zero sum for each
+// group. The answer has a rating for each team, and then the home advantage if it's asked for.
+fn least_squares(results: [Result], with_advantage: Bool) -> List<Ratio>? {
+  names = teams(results)
+  unknowns = names.size + if with_advantage { 1 } else { 0 }
+  design = results.map(game => {
+    var row = names.map(team => side(game, team))
+    if with_advantage {
+      row.push(if game.is_neutral { 0 } else { 1 })
+    }
+
+    row + [game.home_score - game.away_score]
+  })
+
+  var equations = List.filled_by(unknowns, i => {
+    List.filled_by(unknowns + 1, j => design.sum(row => row[i] * row[j]))
+  })
+
+  for team in names {
+    group = linked_to(results, team)
+    var row = names.map(other => if group.has(other) { 1 } else { 0 })
+    row.grow_to(unknowns + 1, 0)
+    equations.push(row)
+  }
+
+  eliminate(equations, unknowns)
+}
+
+pub data Solved { ratings: Map<Text, Ratio>, home_advantage: Ratio? }
+
+pub fn solve(results: [Result]) -> Solved {
+  values = least_squares(results, true) else least_squares(results, false) else panic("it's unique")
+  names = teams(results)
+  var ratings = Map<Text, Ratio>()
+  for at, team in names { ratings[team] = values[at] }
+  Solved { ratings, home_advantage: values.get(names.size) }
 }

@@ -1,0 +1,53 @@
+import ./model { Ratio, Solved, big_ratio, ratio }
+import ./samples { Draws, results_in, results_of }
+import ./scores { Result }
+
+fn solve(results: [Result]) -> Solved {
+  league = groups.split(results)
+  found = combine(league.map(group => Solution(group, invert_schedule(group))))
+  var ratings = Map<Text, Ratio>()
+  for at, group in league {
+    for team, name in group.teams {
+      ratings[name] = big_ratio(found.by_group[at][team], found.denominator)
+    }
+  }
+
+  Solved {
+    ratings,
+    home_advantage: found.home_advantage.map(top => big_ratio(top, found.denominator)),
+  }
+}
+
+fn advantage_in(text: Str) -> Ratio? { solve(results_in(text)).home_advantage }
+
+test "one game splits its margin between the two teams" {
+  expect solve(results_in("A,3,B,0")) == Solved {
+    ratings: Map.of_pairs([("A", ratio(3, 2)), ("B", ratio(-3, 2))]),
+    home_advantage: none,
+  }
+}
+
+test "a return match tells strength from home advantage" {
+  expect solve(results_in("A,5,B,0; B,0,A,1")) == Solved {
+    ratings: Map.of_pairs([("A", ratio(3, 2)), ("B", ratio(-3, 2))]),
+    home_advantage: ratio(2, 1),
+  }
+}
+
+test "a home advantage needs a loop of games whose venues don't cancel out" {
+  expect advantage_in("A,1,B,0; A,3,B,0") is none
+  expect advantage_in("A,1,C,0; A,2,D,0; B,3,C,0; B,9,D,0") is none
+  expect advantage_in("A,1,B,0,neutral; B,3,A,0,neutral") is none
+  expect advantage_in("A,1,B,0; B,1,C,0; C,1,A,0") == ratio(1, 1)
+  expect advantage_in("A,0,B,1; A,2,B,0,neutral") == ratio(-3, 1)
+  expect advantage_in("A,1,B,0; B,0,A,1") == ratio(0, 1)
+}
+
+test "a home advantage that one group reveals applies to the others" {
+  expect solve(results_in("A,2,B,0; B,2,A,0; C,1,D,0")).ratings.get("D") == ratio(1, 2)
+}
+
+test "agrees with the textbook's equations" (draws: Draws) {
+  results = results_of(draws)
+  expect solve(results) == model.solve(results)
+}
