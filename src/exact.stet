@@ -12,6 +12,14 @@ pub fn gcd(a: Integer, b: Integer) -> Integer { a.magnitude.gcd(b.magnitude).to_
 
 pub fn lcm(a: Integer, b: Integer) -> Integer { a.mul(divide(b, gcd(a, b))) }
 
+pub fn sum(numbers: [Integer]) -> Integer {
+  claim result.value() == numbers.sum(number => number.value())
+
+  var total = Integer.from_int(0)
+  for number in numbers { total = total.add(number) }
+  total
+}
+
 pub fn is_positive(number: Integer) -> Bool {
   claim result == (number.value() > 0)
 

@@ -1,0 +1,29 @@
+import ./samples { Draws, groups_in, results_of }
+import ./solver { Solution }
+
+// Checks ratings and a home advantage, given in halves, for a pair that has played home and away.
+fn passes(halves: [Int], advantage_in_halves: Int?, denominator: Int = 2) -> Bool {
+  ratings = Ratings {
+    denominator: Integer.from_int(denominator),
+    home_advantage: advantage_in_halves.map(half => Integer.from_int(half)),
+    by_group: [halves.map(half => Integer.from_int(half))],
+  }
+
+  Fit.checked(groups_in("A,5,B,0; B,0,A,1"), ratings) is not none
+}
+
+test "the check accepts the right answer, and refuses each kind of wrong one" {
+  expect passes([3, -3], 4)
+  expect not passes([4, -4], 4)  // The difference is wrong.
+  expect not passes([4, -2], 4)  // The sum isn't zero.
+  expect not passes([3, -3], 5)
+  expect not passes([3, -3], none)
+  expect not passes([3, -3, 0], 4)
+  expect not passes([0, 0], 0, denominator: 0)
+}
+
+test "the solver's answer always passes" (draws: Draws) {
+  league = groups.split(results_of(draws))
+  ratings = solver.combine(league.map(group => Solution(group, solver.invert_schedule(group))))
+  expect Fit.checked(league, ratings) is not none
+}
