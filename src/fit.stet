@@ -49,14 +49,16 @@ pub spec fn home_miss(ratings: Ratings, group: Int, game: Game) -> Int {
   if game.entered.is_neutral { 0 } else { miss(ratings, group, game) }
 }
 
+pub spec fn team_misses(games: [Game], ratings: Ratings, group: Int, team: Int) -> Int {
+  games.sum(game => team_miss(ratings, group, game, team))
+}
+
 // Each team has a rating, they sum to zero, and each team's misses cancel out.
 pub spec fn is_group_balanced(group: Group, ratings: Ratings, at: Int) -> Bool {
   0 <= at < ratings.by_group.size
     and ratings.by_group[at].size == group.teams.size
     and ratings.by_group[at].sum(each => each.value()) == 0
-    and every team in 0..group.teams.size {
-      group.games.sum(game => team_miss(ratings, at, game, team)) == 0
-    }
+    and every team in 0..group.teams.size { team_misses(group.games, ratings, at, team) == 0 }
 }
 
 // The sum of the home teams' misses in the league's first `count` groups.
@@ -85,13 +87,12 @@ fn check_group(group: Group, ratings: Ratings, at: Size) -> Integer? {
   if own.size != group.teams.size or not exact.sum(own).is_zero() { return none }
 
   zero = Integer.from_int(0)
-  var team_misses = List.filled(own.size, zero), home_total = zero
+  var team_totals = List.filled(own.size, zero), home_total = zero
   for done, game in group.games {
-    invariant team_misses.size == own.size
+    invariant team_totals.size == own.size
     invariant home_total.value() == group.games[..done].sum(each => home_miss(ratings, at, each))
     invariant every team in 0..own.size {
-      team_misses[team].value()
-        == group.games[..done].sum(each => team_miss(ratings, at, each, team))
+      team_totals[team].value() == team_misses(group.games[..done], ratings, at, team)
     }
 
     var missed = ratings.denominator.mul_int(game.margin()).sub(own[game.home]).add(own[game.away])
@@ -101,11 +102,11 @@ fn check_group(group: Group, ratings: Ratings, at: Size) -> Integer? {
     }
 
     prove missed.value() == miss(ratings, at, game)
-    team_misses[game.home] = team_misses[game.home].add(missed)
-    team_misses[game.away] = team_misses[game.away].sub(missed)
+    team_totals[game.home] = team_totals[game.home].add(missed)
+    team_totals[game.away] = team_totals[game.away].sub(missed)
   }
 
-  if team_misses.all(total => total.is_zero()) { home_total } else { none }
+  if team_totals.all(total => total.is_zero()) { home_total } else { none }
 }
 
 // Returns none if the ratings aren't a best fit for the league, or don't sum to zero in each group.

@@ -35,6 +35,8 @@ pub spec fn Group.times_played(self, entered: Result) -> Int {
 
 // Returns the teams' positions, in the order of their names.
 pub fn Group.alphabetical(self) -> List<Size> {
+  claim result.size == @teams.size
+
   keys = @teams.map(name => scores.team_key(name))
   List<Size>.filled_by(keys.size, team => team).sorted_by(team => keys[team][..])
 }

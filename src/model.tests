@@ -99,3 +99,5 @@ pub fn solve(results: [Result]) -> Solved {
   for at, team in names { ratings[team] = values[at] }
   Solved { ratings, home_advantage: values.get(names.size) }
 }
+
+pub fn Solved.rating(self, team: Str) -> Ratio { @ratings.get(team) else panic("it has played") }

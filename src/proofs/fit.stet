@@ -7,7 +7,7 @@ part of fit
 spec fn weighted(games: [Game], best: Ratings, other: Ratings, at: Int, teams: Int) -> Int {
   if teams <= 0 { return 0 }
   weighted(games, best, other, at, teams - 1)
-    + rating(other, at, teams - 1) * games.sum(game => team_miss(best, at, game, teams - 1))
+    + rating(other, at, teams - 1) * team_misses(games, best, at, teams - 1)
 }
 
 spec fn cross(games: [Game], best: Ratings, other: Ratings, at: Int) -> Int {
@@ -15,7 +15,7 @@ spec fn cross(games: [Game], best: Ratings, other: Ratings, at: Int) -> Int {
 }
 
 proof fn weighted_is_zero(games: [Game], best: Ratings, other: Ratings, at: Int, teams: Int) {
-  require every team in 0..teams { games.sum(game => team_miss(best, at, game, team)) == 0 }
+  require every team in 0..teams { team_misses(games, best, at, team) == 0 }
   claim weighted(games, best, other, at, teams) == 0
 
   if teams > 0 { weighted_is_zero(games, best, other, at, teams - 1) }
@@ -32,8 +32,8 @@ proof fn weighted_step(games: [Game], best: Ratings, other: Ratings, at: Int, te
 
   if teams > 0 {
     weighted_step(games, best, other, at, teams - 1)
-    prove games.sum(game => team_miss(best, at, game, teams - 1))
-      == games[..games.size - 1].sum(game => team_miss(best, at, game, teams - 1))
+    prove team_misses(games, best, at, teams - 1)
+      == team_misses(games[..games.size - 1], best, at, teams - 1)
         + team_miss(best, at, last, teams - 1)
   }
 }

@@ -1,0 +1,53 @@
+import ./groups
+import ./model { Ratio, big_ratio, ratio }
+import ./samples { Draws, groups_in, results_of }
+import ./solver { Solution }
+
+fn solve(league: [groups.Group]) -> Fit {
+  ratings = solver.combine(league.map(group => Solution(group, solver.invert_schedule(group))))
+  Fit.checked(league, ratings) else panic("the solver is right")
+}
+
+fn ranks(text: Str) -> Text {
+  solved = solve(groups_in(text))
+  of_group(solved, 0).map(row => "{row.rank} {solved.league[0].teams[row.team]}").join(", ")
+}
+
+fn small(fraction: Fraction) -> Ratio { big_ratio(fraction.numerator, fraction.denominator) }
+
+test "teams that tie share a rank, in order of their names" {
+  expect ranks("B,1,C,0; a,1,C,0; C,1,D,0") == "1 a, 1 B, 3 C, 4 D"
+}
+
+test "a difference that a float would lose still decides the rank" {
+  expect ranks("A,9223372036854775806,C,0; B,9223372036854775807,C,0") == "1 B, 2 A, 3 C"
+}
+
+test "each row agrees with the model" (draws: Draws) {
+  results = results_of(draws)
+  expected = model.solve(results)
+  solved = solve(groups.split(results))
+  for at, group in solved.league {
+    rows = of_group(solved, at)
+    expect rows.map(row => group.teams[row.team]).sorted() == group.teams.sorted()
+    for row in rows {
+      name = group.teams[row.team]
+      played = results.filter(game => model.side(game, name) != 0)
+      var margins = ratio(0, 1), opponents = ratio(0, 1)
+      for game in played {
+        bonus = if game.is_neutral { ratio(0, 1) } else { expected.home_advantage else ratio(0, 1) }
+        margin = ratio(game.home_score - game.away_score, 1).minus(bonus)
+        margins = margins.plus(margin.times(ratio(model.side(game, name), 1)))
+        opponents =
+          opponents.plus(expected.rating(if game.home == name { game.away } else { game.home }))
+      }
+
+      expect row.games == played.size
+      expect small(row.rating) == expected.rating(name)
+      expect small(row.results) == margins.times(ratio(1, played.size))
+      expect small(row.opposition) == opponents.times(ratio(1, played.size))
+      expect row.rank
+        == 1 + group.teams.count(other => expected.rating(other).exceeds(expected.rating(name)))
+    }
+  }
+}
