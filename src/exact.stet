@@ -62,3 +62,22 @@ pub fn Fraction.reduced(self) -> Fraction {
   common = gcd(@numerator, @denominator)
   Fraction { numerator: divide(@numerator, common), denominator: divide(@denominator, common) }
 }
+
+// Returns the number in lowest terms, as in +7/3, -2 or 0.
+pub fn Fraction.exact_text(self) -> Text {
+  lowest = @reduced()
+  whole = "{sign_of(lowest.numerator)}{lowest.numerator.abs()}"
+  if lowest.denominator.to_int() == 1 { whole } else { "{whole}/{lowest.denominator}" }
+}
+
+// Returns the number to two places, as in +2.33 or 0.00. A half is rounded away from zero.
+pub fn Fraction.rounded_text(self) -> Text {
+  hundredths = @numerator.mul_int(100).div_rounded(@denominator, :half_up)
+    else panic("a denominator is positive")
+  digits = hundredths.abs().decimal().pad_start(3, '0')
+  "{sign_of(hundredths)}{digits[..digits.size - 2]}.{digits[digits.size - 2..]}"
+}
+
+fn sign_of(number: Integer) -> Str {
+  if number.is_zero() { "" } else if number.negative { "-" } else { "+" }
+}

@@ -14,3 +14,19 @@ test "fractions that no float tells apart still compare correctly" {
   expect fraction(large - 2, large - 1).compare(fraction(large - 1, large)) == -1
   expect fraction(large, large).compare(fraction(1, 1)) == 0
 }
+
+test "prints in lowest terms" {
+  expect [fraction(14, 6), fraction(-6, 3), fraction(0, 5)].map(each => each.exact_text())
+    == ["+7/3", "-2", "0"]
+}
+
+test "rounds halves away from zero, and never prints a signed zero" {
+  numbers = [
+    fraction(1, 8),
+    fraction(-1, 8),
+    fraction(-1, 201),
+    fraction(1, 200),
+    fraction(19999, 200),
+  ]
+  expect numbers.map(each => each.rounded_text()) == ["+0.13", "-0.13", "0.00", "+0.01", "+100.00"]
+}

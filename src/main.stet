@@ -1,4 +1,4 @@
-// ratings [FILE]
+// ratings [--exact] [FILE]
 //
 // Reads a league's scores from the named file, or from standard input, and prints its report.
 import cli
@@ -9,7 +9,10 @@ import ./scores
 
 // Rates a league's teams from their score margins. FILE, or standard input, has a line for each
 // game: home team, home score, away team, away score. Add ", neutral" if neither was at home.
-data Options { file: cli.FileOrDash? }
+data Options {
+  file: cli.FileOrDash?,
+  exact: Bool,  // print exact fractions in place of two decimal places
+}
 
 Options is cli.Cli { file as "FILE" }
 
@@ -24,7 +27,7 @@ fn read_results(file: cli.FileOrDash?) -> List<scores.Result> {
 
 fn run(options: Options) {
   results = read_results(options.file)
-  output = report.text(results)
+  output = report.text(results, if options.exact { :exact } else { :rounded })
   io.with_stdout(printer => printer(output)) catch e {
     fail Failure.write_failed("the output is incomplete: {e.text()}")
   }

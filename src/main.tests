@@ -1,5 +1,6 @@
 // These tests run the real main on a simulated machine.
 import server/scenarios { CommandResult, run_command, start_command, write_file }
+import ./samples { results_in }
 
 const one_game = "Ash,3,Elm,1\n"
 
@@ -9,10 +10,17 @@ fn with_tool(scene: fn()) {
 
 test "reads a file or standard input" with scenarios {
   with_tool(() => {
-    expected = CommandResult { stdout: "2 teams, 1 game.\n" }
+    expected = CommandResult { stdout: report.text(results_in(one_game), :rounded) }
     expect run_command("scores.csv") == expected
     expect run_command("", input: one_game) == expected
     expect run_command("-", input: one_game) == expected
+  })
+}
+
+test "--exact prints fractions" with scenarios {
+  with_tool(() => {
+    expect run_command("", input: "Ash,1,Elm,0").stdout.contains(" +0.50 ")
+    expect run_command("--exact", input: "Ash,1,Elm,0").stdout.contains(" +1/2 ")
   })
 }
 

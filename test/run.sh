@@ -19,9 +19,8 @@ expect_text() {
 }
 
 printf 'Ash,3,Elm,1\n' > in
-printf '2 teams, 1 game.\n' > expected
 expect_exit 0 "$PROGRAM" in
-diff expected out
+expect_text out '1  Ash       1   +1.00      +2.00         -1.00'
 
 expect_exit 2 "$PROGRAM" missing
 expect_text err 'no such file or folder'
