@@ -101,3 +101,11 @@ pub fn solve(results: [Result]) -> Solved {
 }
 
 pub fn Solved.rating(self, team: Str) -> Ratio { @ratings.get(team) else panic("it has played") }
+
+// Returns every team that no team in its own group is rated above.
+pub fn leaders(results: [Result]) -> List<Text> {
+  solved = solve(results)
+  teams(results).filter(team => {
+    not linked_to(results, team).any(other => solved.rating(other).exceeds(solved.rating(team)))
+  })
+}

@@ -3,6 +3,7 @@ import unicode
 import ./exact { Fraction }
 import ./fit { Fit }
 import ./groups { Group }
+import ./pivotal { Change, PivotalGame }
 import ./scores { Result }
 import ./solver { Solution }
 import ./standings { Standing }
@@ -73,18 +74,67 @@ fn group_table(solved: Fit, at: Size, precision: Precision) -> Text {
   output
 }
 
+// Returns "A", "A and B" or "A, B and C".
+fn listed(names: [Text]) -> Text {
+  require names.size > 0
+
+  last = names.size - 1
+  if last == 0 { names[0] } else { "{names[..last].join(", ")} and {names[last]}" }
+}
+
+fn consequence(change: Change, group_count: Size) -> Text {
+  var clauses = List<Text>()
+  if not change.dropped.is_empty() { clauses.push("{listed(change.dropped)} would have no games") }
+  match change.leaders {
+    [] => {}
+    [[leader]] => clauses.push("{leader} would lead")
+    [leaders] => clauses.push("{listed(leaders)} would share the lead")
+    else => {
+      parts = change.leaders.map(leaders => "by {listed(leaders)}").join(" and ")
+      clauses.push("the group would split in two, led {parts}")
+    }
+  }
+
+  sentence = clauses.join(", and ")
+  if group_count == 1 { sentence } else { "in group {change.group + 1}, {sentence}" }
+}
+
+fn scoreline(game: PivotalGame) -> Text {
+  entered = game.entered
+  var line = "{entered.home} {entered.home_score}, {entered.away} {entered.away_score}"
+  if entered.is_neutral { line += " (neutral)" }
+  if game.copies > 1 { line += " (any one of {game.copies})" }
+  line
+}
+
+fn pivotal_games(games: [PivotalGame], group_count: Size) -> Text {
+  leader = if group_count == 1 { "the leader" } else { "a group's leader" }
+  if games.is_empty() { return "No single game's removal would change {leader}.\n" }
+
+  var cells = List<List<Text>>()
+  for game in games {
+    for i, change in game.changes {
+      cells.push(["", if i == 0 { scoreline(game) } else { "" }, consequence(change, group_count)])
+    }
+  }
+
+  "Removing any one of these games would change {leader}:\n" + unicode.format_table(cells, [])
+}
+
 fn describe(results: [Result], precision: Precision) -> Text {
   if results.is_empty() {
     return "No games have been played, so there's nothing to rate.\n"
   }
 
   league = groups.split(scores.unify_spellings(results))
-  solutions = league.map(group => Solution(group, solver.invert_schedule(group)))
+  inverses = league.map(group => solver.invert_schedule(group))
+  solutions = List.filled_by(league.size, at => Solution(league[at], inverses[at]))
   solved =
     Fit.checked(league, solver.combine(solutions)) else panic("the solver finds the best fit")
 
   var sections: List<Text> = [summary(league) + home_advantage(solved.ratings, precision)]
   for at in 0..league.size { sections.push(group_table(solved, at, precision)) }
+  sections.push(pivotal_games(pivotal.find(league, inverses, solutions), league.size))
   sections.join("\n")
 }
 

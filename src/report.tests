@@ -11,6 +11,8 @@ test "one group, with a home advantage" {
       =2  Elm       3      -1         -2            +1
       =2  Oak       1      -1          0            -1
 
+    No single game's removal would change the leader.
+
     """
 }
 
@@ -31,6 +33,10 @@ test "separate groups get separate tables" {
        1  Ash       1   +4.50      +9.00         -4.50
        2  Elm       1   -4.50      -9.00         +4.50
 
+    Removing any one of these games would change a group's leader:
+      Fir 1, Oak 0  in group 1, Fir would have no games, and Oak and Yew would share the lead
+      Ash 9, Elm 0  in group 2, Ash and Elm would have no games
+
     """
 }
 
@@ -39,6 +45,22 @@ test "says when rounding hides what decided a rank" {
   expect text(results, :rounded).contains("1  Elm     201    0.00")
   expect text(results, :rounded).contains("Use --exact")
   expect not text(results, :exact).contains("Use --exact")
+}
+
+fn has_line(games: Str, line: Str) -> Bool {
+  text(results_in(games), :rounded).lines().any(printed => printed.words().list().join(" ") == line)
+}
+
+test "says what each removal would do" {
+  expect has_line("A,5,B,0,neutral; A,0,B,1,neutral", "A 5, B 0 (neutral) B would lead")
+  expect has_line(
+    "A,1,B,0; A,1,B,0; A,0,B,1",
+    "A 1, B 0 (any one of 2) A and B would share the lead",
+  )
+  expect has_line(
+    "A,1,B,0; B,1,C,0; C,0,D,0; D,0,E,0",
+    "B 1, C 0 the group would split in two, led by A and by C, D and E",
+  )
 }
 
 expect text([], :rounded) == "No games have been played, so there's nothing to rate.\n"

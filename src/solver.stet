@@ -59,6 +59,52 @@ pub fn Solution.new(group: Group, inverse: Inverse) -> Solution {
   }
 }
 
+// Returns how far a point in this game moves each rating, times the inverse's determinant.
+pub fn pull_of(game: Game, inverse: Inverse, team_count: Size) -> List<Integer> {
+  List.filled_by(team_count, team => inverse.at(team, game.home).sub(inverse.at(team, game.away)))
+}
+
+// Returns the solution that the group would have without this game, or none if it would fall apart.
+// This is the Sherman-Morrison update, which takes one pass over the teams and not a new inverse.
+pub fn Solution.without(self, game: Game, pull: [Integer]) -> Solution? {
+  denominator = @denominator.sub(pull[game.home]).add(pull[game.away])
+  if denominator.is_zero() { return none }
+
+  margin_miss = unexplained(@margins.ratings, @denominator, game, game.margin())
+  venue_miss = unexplained(@venues.ratings, @denominator, game, game.home_weight())
+  rescale = Rescale { from: @denominator, to: denominator }
+  Solution {
+    denominator,
+    margins: @margins.without(margin_miss, pull, venue_miss, rescale),
+    venues: @venues.without(venue_miss, pull, venue_miss, rescale),
+  }
+}
+
+// A change of denominator.
+type Rescale { from: Integer, to: Integer }
+
+// Takes a game's share out of a value. The result is the numerator that solving afresh would give,
+// so the division is exact.
+fn Rescale.subtract(self, value: Integer, share: Integer) -> Integer {
+  exact.divide(value.mul(@to).sub(share), @from)
+}
+
+fn Projection.without(
+  self,
+  miss: Integer,
+  pull: [Integer],
+  venue_miss: Integer,
+  rescale: Rescale,
+) -> Projection {
+  Projection {
+    ratings: List.filled_by(
+      pull.size,
+      team => rescale.subtract(@ratings[team], miss.mul(pull[team])),
+    ),
+    home_excess: rescale.subtract(@home_excess, miss.mul(venue_miss)),
+  }
+}
+
 // What some games say about the home advantage. `weight` is a sum of squares, and is zero just when
 // ratings alone could mimic any advantage.
 pub type Evidence { points: Fraction, weight: Fraction }
@@ -70,15 +116,22 @@ pub fn Solution.evidence(self) -> Evidence {
   }
 }
 
-pub fn Evidence.of(solutions: [Solution]) -> Evidence {
-  var points = Fraction.zero(), weight = Fraction.zero()
-  for solution in solutions {
-    evidence = solution.evidence()
-    points = points.add(evidence.points)
-    weight = weight.add(evidence.weight)
-  }
+pub fn Evidence.add(self, other: Evidence) -> Evidence {
+  Evidence { points: @points.add(other.points), weight: @weight.add(other.weight) }
+}
 
-  Evidence { points: points.reduced(), weight: weight.reduced() }
+pub fn Evidence.sub(self, other: Evidence) -> Evidence {
+  Evidence { points: @points.sub(other.points), weight: @weight.sub(other.weight) }.reduced()
+}
+
+fn Evidence.reduced(self) -> Evidence {
+  Evidence { points: @points.reduced(), weight: @weight.reduced() }
+}
+
+pub fn Evidence.of(solutions: [Solution]) -> Evidence {
+  var total = Evidence { points: Fraction.zero(), weight: Fraction.zero() }
+  for solution in solutions { total = total.add(solution.evidence()) }
+  total.reduced()
 }
 
 // Returns none if the schedule can't reveal a home advantage.

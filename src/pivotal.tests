@@ -1,0 +1,69 @@
+import ./model
+import ./samples { Draws, results_in, results_of }
+
+fn find_in(league: [Group]) -> List<PivotalGame> {
+  inverses = league.map(group => solver.invert_schedule(group))
+  find(league, inverses, List.filled_by(league.size, at => Solution(league[at], inverses[at])))
+}
+
+// Deletes each game in turn, and has the model solve what's left from the start.
+fn expect_matches_model(results: [Result]) {
+  league = groups.split(results)
+  found = find_in(league)
+  before = model.leaders(results)
+  expect found.all(game => results.has(game.entered))
+  for i, entered in results {
+    rest = results[..i] + results[i + 1..]
+    after = model.leaders(rest)
+    listed = found.filter(game => game.entered == entered)
+    expect listed.size == if after == before { 0 } else { 1 }
+    game = listed.first() else continue
+    expect game.copies == results.count(other => other == entered)
+
+    var told = copy before
+    for change in game.changes {
+      teams = league[change.group].teams
+      expect before.filter(team => teams.has(team)) != after.filter(team => teams.has(team))
+      expect change.dropped.sorted()
+        == teams.filter(team => not model.teams(rest).has(team)).sorted()
+      told.retain(team => not teams.has(team))
+      for leaders in change.leaders {
+        expect leaders == model.linked_to(rest, leaders[0]).filter(team => after.has(team))
+        told.extend(leaders)
+      }
+    }
+
+    expect told.sorted() == after
+  }
+}
+
+fn changes_in(text: Str) -> List<Text> {
+  results = results_in(text)
+  expect_matches_model(results)
+  find_in(groups.split(results)).flat_map(game => {
+    game.changes.map(change => {
+      "{game.entered.home}{game.entered.away}: {change.leaders.map(names => names.join("=")).join("/")}"
+    })
+  })
+}
+
+test "a trailing team's only game doesn't matter, and the leader's does" {
+  expect changes_in("A,2,B,0; B,1,C,0") == ["AB: B"]
+}
+
+test "a split isn't listed if its two parts' leaders already share the lead" {
+  expect changes_in("A,1,B,0; A,0,C,0; C,1,D,0") == []
+}
+
+test "a removal can leave the home advantage unknown" {
+  expect changes_in("A,5,B,0; B,3,A,0") == ["AB: B"]
+}
+
+test "a game can change another group's leader, through the home advantage" {
+  expect changes_in("A,9,B,0; A,9,B,0; B,0,A,3; C,1,D,0") == ["BA: C", "CD: "]
+}
+
+test "lists just the games whose deletion changes the leaders" (draws: Draws) {
+  set_time_limit(120s)
+  expect_matches_model(results_of(draws))
+}
