@@ -109,3 +109,46 @@ pub fn leaders(results: [Result]) -> List<Text> {
     not linked_to(results, team).any(other => solved.rating(other).exceeds(solved.rating(team)))
   })
 }
+
+// The effective resistance between two linked teams: the difference in voltage when one unit of
+// current goes in at `a`, and out at `b`, which is grounded.
+pub fn gap(results: [Result], a: Str, b: Str) -> Ratio {
+  names = linked_to(results, a).filter(team => team != b)
+  equations = names.map(team => {
+    var row = names.map(other => results.sum(game => side(game, team) * side(game, other)))
+    row + [if team == a { 1 } else { 0 }]
+  })
+
+  voltages = eliminate(equations, names.size) else panic("the teams are linked")
+  voltages[names.find(a) else panic("the teams differ")]
+}
+
+// Tries every unplayed match, in order of names, and returns the first that's best.
+pub fn best_match(results: [Result]) -> List<Text>? {
+  names = teams(results)
+  var best: List<Text>? = none, most_pairs = 0, best_merit = ratio(0, 1)
+  for i, a in names {
+    for b in names[i + 1..] {
+      if results.any(game => side(game, a) != 0 and side(game, b) != 0) { continue }
+      var new_pairs = 0, merit = ratio(0, 1)
+      if linked_to(results, a).has(b) {
+        merit = gap(results, a, b)
+      } else {
+        added =
+          results + [Result { home: a, away: b, home_score: 0, away_score: 0, is_neutral: true }]
+        for near in linked_to(results, a) {
+          for far in linked_to(results, b) {
+            new_pairs += 1
+            merit = merit.minus(gap(added, near, far))
+          }
+        }
+      }
+
+      if new_pairs > most_pairs or (new_pairs == most_pairs and merit.exceeds(best_merit)) {
+        (best, most_pairs, best_merit) = ([a, b], new_pairs, merit)
+      }
+    }
+  }
+
+  best
+}

@@ -3,6 +3,7 @@ import unicode
 import ./exact { Fraction }
 import ./fit { Fit }
 import ./groups { Group }
+import ./next_match { Suggestion }
 import ./pivotal { Change, PivotalGame }
 import ./scores { Result }
 import ./solver { Solution }
@@ -121,6 +122,24 @@ fn pivotal_games(games: [PivotalGame], group_count: Size) -> Text {
   "Removing any one of these games would change {leader}:\n" + unicode.format_table(cells, [])
 }
 
+fn best_match(suggestion: Suggestion, league: [Group]) -> Text {
+  match suggestion {
+    :all_have_met => "There's no unplayed match to suggest, since every two teams have met.\n"
+    :weakest_link(pair) => {
+      teams = league[0].teams
+      "Best match to add: {teams[pair.first]} v {teams[pair.second]}\n"
+        + "  Of the teams that haven't met, no two are more weakly linked.\n"
+    }
+    :join_groups(a, b) => {
+      (first, second) = if a.group < b.group { (a, b) } else { (b, a) }
+      (these, those) = (league[first.group].teams, league[second.group].teams)
+      "Best match to add: {these[first.team]} v {those[second.team]}\n"
+        + "  It joins groups {first.group + 1} and {second.group + 1}, "
+        + "so {these.size * those.size} more pairs of teams could be compared.\n"
+    }
+  }
+}
+
 fn describe(results: [Result], precision: Precision) -> Text {
   if results.is_empty() {
     return "No games have been played, so there's nothing to rate.\n"
@@ -135,6 +154,7 @@ fn describe(results: [Result], precision: Precision) -> Text {
   var sections: List<Text> = [summary(league) + home_advantage(solved.ratings, precision)]
   for at in 0..league.size { sections.push(group_table(solved, at, precision)) }
   sections.push(pivotal_games(pivotal.find(league, inverses, solutions), league.size))
+  sections.push(best_match(next_match.suggest(league, inverses), league))
   sections.join("\n")
 }
 

@@ -13,6 +13,9 @@ test "one group, with a home advantage" {
 
     No single game's removal would change the leader.
 
+    Best match to add: Ash v Oak
+      Of the teams that haven't met, no two are more weakly linked.
+
     """
 }
 
@@ -36,6 +39,9 @@ test "separate groups get separate tables" {
     Removing any one of these games would change a group's leader:
       Fir 1, Oak 0  in group 1, Fir would have no games, and Oak and Yew would share the lead
       Ash 9, Elm 0  in group 2, Ash and Elm would have no games
+
+    Best match to add: Oak v Ash
+      It joins groups 1 and 2, so 6 more pairs of teams could be compared.
 
     """
 }
@@ -63,6 +69,7 @@ test "says what each removal would do" {
   )
 }
 
+expect has_line("A,1,B,0", "There's no unplayed match to suggest, since every two teams have met.")
 expect text([], :rounded) == "No games have been played, so there's nothing to rate.\n"
 
 test "shuffling the results changes nothing" (draws: Draws, seed: u32) {

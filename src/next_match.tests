@@ -1,0 +1,48 @@
+import ./model
+import ./samples { Draws, results_in, results_of }
+import ./scores { Result }
+import ./solver
+
+fn suggested(results: [Result]) -> List<Text>? {
+  league = groups.split(results)
+  var names: List<Text> = match suggest(
+    league,
+    league.map(group => solver.invert_schedule(group)),
+  ) {
+    :all_have_met => return none
+    :weakest_link(pair) => [league[0].teams[pair.first], league[0].teams[pair.second]]
+    :join_groups(a, b) => [league[a.group].teams[a.team], league[b.group].teams[b.team]]
+  }
+
+  names.sort()
+  names
+}
+
+fn match_for(text: Str) -> Text? {
+  results = results_in(text)
+  expect suggested(results) == model.best_match(results)
+  suggested(results)?.join(" ")
+}
+
+test "a chain's ends should meet" { expect match_for("B,1,A,0; A,1,D,0; D,1,C,0") == "B C" }
+
+test "a pair that has met isn't suggested, even if its gap is the widest" {
+  expect match_for("A,0,B,0;" + "A,0,C,0;".repeat(3) + "C,0,D,0;".repeat(3) + "B,0,C,0; B,0,D,0")
+    == "A D"
+  expect match_for("A,1,B,0; C,1,B,0; C,1,A,0") is none
+}
+
+test "the two largest groups are joined at their middles" {
+  expect match_for("A,1,B,0; C,1,E,0; E,1,D,0; F,1,H,0; H,1,G,0") == "E H"
+}
+
+test "of two groups of one size, the more tightly linked is joined first" {
+  expect match_for("A,1,B,0; C,1,D,0; C,1,D,0; E,1,F,0; F,1,G,0") == "C F"
+}
+
+test "agrees with trying every unplayed match" (draws: Draws) {
+  set_time_limit(120s)
+  results = results_of(draws)
+  if results.is_empty() { return }
+  expect suggested(results) == model.best_match(results)
+}
