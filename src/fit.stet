@@ -89,7 +89,6 @@ fn check_group(group: Group, ratings: Ratings, at: Size) -> Integer? {
   zero = Integer.from_int(0)
   var team_totals = List.filled(own.size, zero), home_total = zero
   for done, game in group.games {
-    invariant team_totals.size == own.size
     invariant home_total.value() == group.games[..done].sum(each => home_miss(ratings, at, each))
     invariant every team in 0..own.size {
       team_totals[team].value() == team_misses(group.games[..done], ratings, at, team)

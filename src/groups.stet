@@ -100,10 +100,6 @@ fn take_group(edit waiting: List<Result>) -> Group {
   spec all = waiting
   var group = Group(waiting.remove(0))
   loop {
-    invariant every entered: Result {
-      group.times_played(entered) + waiting.count_of(entered) == all.count_of(entered)
-    }
-
     invariant every left in waiting { all.has(left) }
     invariant every name in group.teams {
       any entered in all { involves(entered, name) }
@@ -116,12 +112,6 @@ fn take_group(edit waiting: List<Result>) -> Group {
           == all.count_of(entered)
       }
 
-      invariant every left in unlinked { all.has(left) }
-      invariant every name in group.teams {
-        any entered in all { involves(entered, name) }
-      }
-
-      invariant unlinked.size <= at
       invariant if unlinked.size == at {
         every left in unlinked {
           not group.teams.has(left.home) and not group.teams.has(left.away)

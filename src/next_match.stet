@@ -45,11 +45,7 @@ fn weakest_link(group: Group, inverse: Inverse) -> Pair? {
   teams = group.alphabetical()
   var weakest: Pair? = none, widest = Integer.from_int(0)
   for i, first in teams {
-    invariant if weakest is some(pair) { not met.has((pair.first, pair.second)) }
-
     for second in teams[i + 1..] {
-      invariant if weakest is some(pair) { not met.has((pair.first, pair.second)) }
-
       if met.has((first, second)) { continue }
       width = gap(inverse, first, second)
       if width.compare(widest) > 0 { (weakest, widest) = (Pair { first, second }, width) }

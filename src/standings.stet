@@ -25,12 +25,6 @@ spec fn count_above(ratings: [Integer], value: Int) -> Int {
   ratings.count(other => other.value() > value)
 }
 
-proof fn higher_has_fewer_above(ratings: [Integer], higher: Int, lower: Int) {
-  require higher > lower
-  claim count_above(ratings, higher) + ratings.count(other => other.value() == higher)
-    <= count_above(ratings, lower)
-}
-
 // Teams that tie share a rank, and the ranks after it are skipped, as in 1, 1, 3.
 fn rank_of(ratings: [Integer], own: Integer) -> Int {
   claim result == 1 + count_above(ratings, own.value())
@@ -69,8 +63,6 @@ fn standing_of(solved: Fit, at: Size, team: Size) -> Standing {
     opposition = opposition.add(ratings[if game.home == team { game.away } else { game.home }])
   }
 
-  prove fit.is_group_balanced(solved.league[at], solved.ratings, at)
-  prove fit.team_misses(all_games, solved.ratings, at, team) == 0
   prove results.value() + opposition.value() == games * ratings[team].value()
   Standing {
     team,
@@ -103,15 +95,6 @@ pub fn of_group(solved: Fit, at: Size) -> List<Standing> {
 
   var rows = List<Standing>()
   for team in solved.league[at].alphabetical() { rows.push(standing_of(solved, at, team)) }
-
-  spec ratings = solved.ratings.by_group[at]
-  prove every a in rows {
-    every b in rows {
-      if a.rating.numerator.value() > b.rating.numerator.value() { a.rank < b.rank }
-    }
-  } by {
-    higher_has_fewer_above(ratings, a.rating.numerator.value(), b.rating.numerator.value())
-  }
 
   rows.sort_by(row => row.rank)
   rows

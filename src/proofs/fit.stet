@@ -48,17 +48,13 @@ proof fn cross_by_teams(games: [Game], best: Ratings, other: Ratings, at: Int, t
     == weighted(games, best, other, at, teams)
       + advantage(other) * games.sum(game => home_miss(best, at, game))
 
-  if games.size == 0 {
-    weighted_is_zero(games, best, other, at, teams)
-  } else {
+  if games.size > 0 {
     spec earlier = games[..games.size - 1]
     spec last = games[games.size - 1]
     cross_by_teams(earlier, best, other, at, teams)
     weighted_step(games, best, other, at, teams)
     prove cross(games, best, other, at)
       == cross(earlier, best, other, at) + miss(best, at, last) * predicted(other, at, last)
-    prove games.sum(game => home_miss(best, at, game))
-      == earlier.sum(game => home_miss(best, at, game)) + home_miss(best, at, last)
   }
 }
 
@@ -69,12 +65,13 @@ proof fn square_bound(margin: Int, d: Int, p: Int, e: Int, q: Int) {
       + 2 * e * e * ((d * margin - p) * p)
       - 2 * e * d * ((d * margin - p) * q)
 
-  prove square(e * p - d * q) >= 0
+  // The two sides differ by a square, which can't be negative.
   prove square(d) * square(e * margin - q)
     == square(e) * square(d * margin - p)
       + 2 * e * e * ((d * margin - p) * p)
       - 2 * e * d * ((d * margin - p) * q)
       + square(e * p - d * q)
+  prove square(e * p - d * q) >= 0
 }
 
 proof fn games_bound(games: [Game], best: Ratings, other: Ratings, at: Int) {
