@@ -23,3 +23,22 @@ SPEC.md is a short brief, so these were decided here.
 5. The order of the results never changes what's printed.
 6. A game is listed as changing the leader if, and only if, deleting it really does.
 7. The suggested match has never been played, and it joins two groups if there's more than one.
+
+## Other rules
+- Names that differ only in case, spacing, invisible characters or how an accent was typed are one
+  team. It's shown by its commonest spelling, or the first in byte order if they tie.
+- A score is a whole number from 0 to 2^63 - 1. A game with a blank score is a mistake, and isn't
+  taken for a fixture. So is a team that plays itself, or a name with a control character.
+- The first mistake stops the run, with its line number and no table.
+- Blank rows and headings are skipped wherever they are. No games at all isn't a mistake.
+- Two identical lines are two games. If removing one would change a leader, it's listed once, as
+  "any one of 2".
+- The home advantage may be negative. If the schedule can't reveal one, margins are taken as they are.
+- Groups are listed from the largest down, and then by name, and never by strength. Tied teams and
+  listed games are in order of names. After a tie, ranks are skipped, as in 1, 1, 3.
+- Rounding takes a half away from zero. If it makes two ratings with different ranks look the same,
+  the report says so.
+- Two teams have met if they've played at any venue. The suggested match doesn't say who should host.
+- How weakly two teams are linked is their effective resistance, with each game as a wire of one ohm.
+- Of the matches that would let the most pairs be compared, the one that links those pairs most
+  tightly is suggested. Any tie that's left goes to the first by name.

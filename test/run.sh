@@ -22,6 +22,11 @@ printf 'Ash,3,Elm,1\n' > in
 expect_exit 0 "$PROGRAM" in
 expect_text out '1  Ash       1   +1.00      +2.00         -1.00'
 
+printf 'Ash,3,Elm,1\nAsh,three,Elm,1\n' > mistaken
+expect_exit 1 "$PROGRAM" mistaken
+expect_text err 'line 2: a score must be a whole number'
+[ ! -s out ]
+
 expect_exit 2 "$PROGRAM" missing
 expect_text err 'no such file or folder'
 
