@@ -27,8 +27,33 @@ expect_exit 1 "$PROGRAM" mistaken
 expect_text err 'line 2: a score must be a whole number'
 [ ! -s out ]
 
+printf 'Ash,3,Elm,1\n\311lan,1,Ash,0\n' > latin1
+expect_exit 1 "$PROGRAM" latin1
+expect_text err "the scores aren't UTF-8 text"
+[ ! -s out ]
+expect_exit 1 "$PROGRAM" < latin1
+expect_text err "the scores aren't UTF-8 text"
+[ ! -s out ]
+
 expect_exit 2 "$PROGRAM" missing
 expect_text err 'no such file or folder'
+
+mkdir folder
+expect_exit 2 "$PROGRAM" folder
+expect_text err "it's a folder"
+
+expect_exit 2 "$PROGRAM" --nonsense in
+expect_text err 'unknown option --nonsense'
+[ ! -s out ]
+
+# A second file is refused, and not left out of the ratings.
+expect_exit 2 "$PROGRAM" in in
+[ ! -s out ]
+
+# Every write fails if standard output is only open for reading.
+with_unwritable_output() { "$@" 1< /dev/null; }
+expect_exit 3 with_unwritable_output "$PROGRAM" in
+expect_text err 'the output is incomplete'
 
 expect_exit 0 "$PROGRAM" --help
 expect_text out usage
