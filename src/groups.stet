@@ -139,8 +139,17 @@ pub fn split(results: [Result]) -> List<Group> {
     every b in 0..result.size { a == b or are_apart(result[a], result[b]) }
   }
 
+  claim every group in result {
+    every name in group.teams { scores.is_named(results, name) }
+  }
+
   var waiting = copy results, groups = List<Group>()
   while not waiting.is_empty() {
+    invariant every left in waiting { results.has(left) }
+    invariant every group in groups {
+      every name in group.teams { scores.is_named(results, name) }
+    }
+
     invariant every entered: Result {
       groups.sum(group => group.times_played(entered)) + waiting.count_of(entered)
         == results.count_of(entered)
@@ -163,4 +172,53 @@ pub fn split(results: [Result]) -> List<Group> {
     group => (-group.teams.size, scores.team_key(group.teams[group.alphabetical()[0]]))
   )
   groups
+}
+
+pub spec fn all_games(league: [Group]) -> [Result] {
+  claim every entered: Result {
+    result.count_of(entered) == league.sum(group => group.times_played(entered))
+  }
+
+  last = league.last() else return []
+  all_games(league[..league.size - 1]) + last.games.map(game => game.entered)
+}
+
+// Returns the groups for results as they were read, in which a team may have several spellings.
+pub fn league_of(results: [Result]) -> List<Group> {
+  // The groups hold each game exactly as often as it was entered, under any spelling.
+  claim every entered: Result {
+    all_games(result).count(game => scores.is_same_game(game, entered))
+      == results.count(game => scores.is_same_game(game, entered))
+  }
+
+  // No team is listed twice under different spellings, in one group or in two.
+  claim every these in result {
+    every those in result {
+      every a in these.teams {
+        every b in those.teams { a == b or scores.team_key(a) != scores.team_key(b) }
+      }
+    }
+  }
+
+  unified = scores.unify_spellings(results)
+  league = split(unified)
+  prove is_permutation(all_games(league), unified)
+  prove every entered: Result {
+    unified.count(game => scores.is_same_game(game, entered))
+      == results.count(game => scores.is_same_game(game, entered))
+  } by {
+    respelling_keeps_count(unified, results, entered)
+  }
+
+  league
+}
+
+proof fn respelling_keeps_count(a: [Result], b: [Result], entered: Result) {
+  require a.size == b.size, every at in 0..a.size { scores.is_same_game(a[at], b[at]) }
+  claim a.count(game => scores.is_same_game(game, entered))
+    == b.count(game => scores.is_same_game(game, entered))
+
+  if a.size > 0 {
+    respelling_keeps_count(a[..a.size - 1], b[..b.size - 1], entered)
+  }
 }

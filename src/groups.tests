@@ -15,6 +15,11 @@ test "groups of one size are in order of their names, whatever their case and sc
   expect rosters("B,9,C,0; Z,0,a,1") == ["a Z", "B C"]
 }
 
+test "two spellings of one team link its opponents" {
+  league = league_of(samples.results_in("Ash,1,Elm,0; ELM,1,Oak,0; Elm,1,Yew,0"))
+  expect league.map(group => group.teams.join(" ")) == ["Ash Elm Oak Yew"]
+}
+
 test "a team's group is just the teams that chains of games link it to" (draws: Draws) {
   results = results_of(draws)
   groups = split(results)

@@ -145,7 +145,7 @@ fn describe(results: [Result], precision: Precision) -> Text {
     return "No games have been played, so there's nothing to rate.\n"
   }
 
-  league = groups.split(scores.unify_spellings(results))
+  league = groups.league_of(results)
   inverses = league.map(group => solver.invert_schedule(group))
   solutions = List.filled_by(league.size, at => Solution(league[at], inverses[at]))
   solved =

@@ -33,3 +33,41 @@ pub fn results_in(text: Str) -> List<Result> {
 }
 
 pub fn groups_in(text: Str) -> List<Group> { groups.split(results_in(text)) }
+
+// Ways to type the start of a team's name, and how each is read.
+pub table Spelling | typed: Str     | spelled: Str {
+  usual            | "Café"         | "Café"
+  spaced           | " Café \u{a0}" | "Café"
+  upper            | "CAFÉ"         | "CAFÉ"
+  lower            | "café"         | "café"
+  loose_accent     | "Cafe\u{301}"  | "Cafe\u{301}"
+  invisible        | "Ca\u{200b}fé" | "Ca\u{200b}fé"
+}
+
+pub data TypedDraw { draw: Draw, home: Spelling, away: Spelling }
+pub type TypedDraws = List<TypedDraw> where it.size <= 14
+
+// Writes the scores as an organizer might, with team T3 as "Café 3" in any of its spellings.
+pub fn csv_of(draws: [TypedDraw]) -> Text {
+  var csv = ""
+  for typed in draws.filter(typed => typed.draw.home != typed.draw.away) {
+    draw = typed.draw
+    csv += "{typed.home.typed} {draw.home},{draw.home_score},"
+    csv += "{typed.away.typed} {draw.away},{draw.away_score}"
+    csv += if draw.is_neutral { ",neutral\n" } else { "\n" }
+  }
+
+  csv
+}
+
+// Returns the spelling that a team such as T3 should be shown by.
+pub fn shown_name(draws: [TypedDraw], team: Str) -> Text {
+  var used = List<Text>()
+  for typed in draws.filter(typed => typed.draw.home != typed.draw.away) {
+    if team == "T{typed.draw.home}" { used.push("{typed.home.spelled} {typed.draw.home}") }
+    if team == "T{typed.draw.away}" { used.push("{typed.away.spelled} {typed.draw.away}") }
+  }
+
+  most = used.map(name => used.count(other => other == name)).max()
+  used.filter(name => used.count(other => other == name) == most).sorted()[0]
+}

@@ -1,4 +1,5 @@
 import tasks
+import ./samples { TypedDraws, csv_of, results_of, shown_name }
 
 fn game(home: Str, home_score: Score, away: Str, away_score: Score) -> Result {
   Result { home, away, home_score, away_score, is_neutral: false }
@@ -46,6 +47,16 @@ test "a team's spellings become its commonest one" {
     game("Café", 3, "Cafe", 0),
     game("Café", 4, "Oak", 0),
   ]
+}
+
+test "however the teams are spelled, each game is read as it was meant" (draws: TypedDraws) {
+  expected = results_of(draws.map(typed => typed.draw)).map(meant => Result {
+    ..meant,
+    home: shown_name(draws, meant.home),
+    away: shown_name(draws, meant.away),
+  })
+
+  expect unify_spellings(parse(csv_of(draws))) == expected
 }
 
 test "damaged input is read or refused, with no panic or hang" (position: u16, new_byte: u8?) {
