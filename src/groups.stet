@@ -35,7 +35,9 @@ pub spec fn Group.times_played(self, entered: Result) -> Int {
 
 // Returns the teams' positions, in the order of their names.
 pub fn Group.alphabetical(self) -> List<Size> {
-  claim result.size == @teams.size
+  claim result.size == @teams.size and result.all_distinct(team => team)
+  claim every team in result { team < @teams.size }
+  claim every team in 0..@teams.size { result.has(team) }
 
   keys = @teams.map(name => scores.team_key(name))
   List<Size>.filled_by(keys.size, team => team).sorted_by(team => keys[team][..])

@@ -28,9 +28,21 @@ pub spec fn have_met(group: Group, a: Int, b: Int) -> Bool {
   }
 }
 
-// Returns the two teams with the widest gap that haven't met, or the first by name if several tie.
-fn weakest_link(group: Group, inverse: Inverse) -> Pair? {
-  claim if result is some(pair) { not have_met(group, pair.first, pair.second) }
+// The two are different teams of the group, and have never played each other.
+pub spec fn is_unplayed(group: Group, a: Int, b: Int) -> Bool {
+  0 <= a < group.teams.size and 0 <= b < group.teams.size and a != b and not have_met(group, a, b)
+}
+
+pub spec fn have_all_met(group: Group) -> Bool {
+  every a in 0..group.teams.size {
+    every b in 0..group.teams.size { a == b or have_met(group, a, b) }
+  }
+}
+
+fn meetings(group: Group) -> Set<(Size, Size)> {
+  claim every a: Size {
+    every b: Size { result.has((a, b)) == have_met(group, a, b) }
+  }
 
   var met = Set<(Size, Size)>()
   for done, game in group.games {
@@ -38,17 +50,49 @@ fn weakest_link(group: Group, inverse: Inverse) -> Pair? {
       met.has((each.home, each.away)) and met.has((each.away, each.home))
     }
 
+    invariant every pair in met { have_met(group, pair.0, pair.1) }
+
     met.add((game.home, game.away))
     met.add((game.away, game.home))
   }
 
+  met
+}
+
+// Returns the two teams with the widest gap that haven't met, or the first by name if several tie.
+fn weakest_link(group: Group, inverse: Inverse) -> Pair? {
+  claim if result is some(pair) { is_unplayed(group, pair.first, pair.second) }
+  claim if result is none { have_all_met(group) }
+
+  met = meetings(group)
   teams = group.alphabetical()
   var weakest: Pair? = none, widest = Integer.from_int(0)
   for i, first in teams {
-    for second in teams[i + 1..] {
+    invariant if weakest is some(pair) { is_unplayed(group, pair.first, pair.second) }
+    invariant if weakest is none {
+      every a in 0..i {
+        every b in a + 1..teams.size { met.has((teams[a], teams[b])) }
+      }
+    }
+
+    for j in i + 1..teams.size {
+      invariant if weakest is some(pair) { is_unplayed(group, pair.first, pair.second) }
+      invariant if weakest is none {
+        every a in 0..i {
+          every b in a + 1..teams.size { met.has((teams[a], teams[b])) }
+        }
+      }
+
+      invariant if weakest is none {
+        every b in i + 1..j { met.has((first, teams[b])) }
+      }
+
+      second = teams[j]
       if met.has((first, second)) { continue }
       width = gap(inverse, first, second)
-      if width.compare(widest) > 0 { (weakest, widest) = (Pair { first, second }, width) }
+      if weakest is none or width.compare(widest) > 0 {
+        (weakest, widest) = (Pair { first, second }, width)
+      }
     }
   }
 
@@ -59,6 +103,13 @@ fn weakest_link(group: Group, inverse: Inverse) -> Pair? {
 type Candidate { member: Member, group_size: Size, average_gap: Fraction, key: Text }
 
 fn candidates(group: Group, at: Size, inverse: Inverse) -> List<Candidate> {
+  claim result.size == group.teams.size
+  claim every each in result {
+    each.member.group == at
+      and each.member.team < group.teams.size
+      and each.group_size == group.teams.size
+  }
+
   size = group.teams.size
   List.filled_by(size, team => Candidate {
     member: Member { group: at, team },
@@ -79,12 +130,50 @@ fn is_better(a: Candidate, b: Candidate) -> Bool {
   if order != 0 { order < 0 } else { a.key < b.key }
 }
 
+// Returns the best of the candidates that aren't in the excluded group.
+fn best_outside(all: [Candidate], excluded: Size?) -> Candidate {
+  claim all.has(result) and result.member.group != excluded
+  claim every other in all {
+    other.member.group == excluded or other.group_size <= result.group_size
+  }
+
+  var best: Candidate? = none
+  for done, candidate in all {
+    invariant if best is some(found) { all.has(found) and found.member.group != excluded }
+    invariant every other in all[..done] {
+      other.member.group == excluded
+        or (best is some(found) and other.group_size <= found.group_size)
+    }
+
+    if candidate.member.group == excluded { continue }
+    if best is some(found) and not is_better(candidate, found) { continue }
+    best = candidate
+  }
+
+  best else panic("there's another group")
+}
+
+pub spec fn is_member(league: [Group], member: Member) -> Bool {
+  member.group < league.size and member.team < league[member.group].teams.size
+}
+
 // `inverses` has an item for each of the league's groups.
 pub fn suggest(league: [Group], inverses: [Inverse]) -> Suggestion {
   require league.size > 0
   claim (result is :join_groups(_, _)) == (league.size > 1)
-  claim if result is :join_groups(a, b) { a.group != b.group }
-  claim if result is :weakest_link(pair) { not have_met(league[0], pair.first, pair.second) }
+  claim (result is :all_have_met) == (league.size == 1 and have_all_met(league[0]))
+  claim if result is :weakest_link(pair) { is_unplayed(league[0], pair.first, pair.second) }
+  claim if result is :join_groups(a, b) {
+    is_member(league, a) and is_member(league, b) and a.group != b.group
+  }
+
+  // It joins the two largest groups, which lets the most pairs of teams be compared.
+  claim if result is :join_groups(a, b) {
+    every at in 0..league.size {
+      league[at].teams.size <= league[a.group].teams.size
+        and (at == a.group or league[at].teams.size <= league[b.group].teams.size)
+    }
+  }
 
   if league.size == 1 {
     return if weakest_link(league[0], inverses[0]) is some(pair) {
@@ -94,11 +183,21 @@ pub fn suggest(league: [Group], inverses: [Inverse]) -> Suggestion {
     }
   }
 
-  var ranked = List<Candidate>()
-  for at, group in league { ranked.append(candidates(group, at, inverses[at])) }
-  ranked.sort_with(is_better)
-  best = ranked[0].member
-  partner = ranked.first_where(other => other.member.group != best.group)
-    else panic("there's another group")
-  :join_groups(best, partner.member)
+  var all = List<Candidate>()
+  for at, group in league {
+    invariant every each in all {
+      is_member(league, each.member) and each.group_size == league[each.member.group].teams.size
+    }
+
+    invariant every done in 0..at {
+      any each in all { each.member.group == done }
+    }
+
+    spec first = all.size
+    all.append(candidates(group, at, inverses[at]))
+    prove all[first].member.group == at
+  }
+
+  best = best_outside(all, none).member
+  :join_groups(best, best_outside(all, best.group).member)
 }
