@@ -2,6 +2,8 @@
 import big { Integer }
 import ./exact { Fraction }
 import ./fit { Fit }
+import ./groups { Game }
+import ./solver { Ratings }
 
 // `results` is the team's average margin once the home advantage is taken out, and `opposition` is
 // the average rating of the team that it faced in each game.
@@ -16,12 +18,39 @@ pub data Standing {
 
 // The two parts add up to the rating.
 pub spec fn Standing.adds_up(self) -> Bool {
-  @results.denominator == @opposition.denominator
+  @rating.denominator.value() > 0
+    and @results.denominator.value() > 0
+    and @results.denominator == @opposition.denominator
     and (@results.numerator.value() + @opposition.numerator.value()) * @rating.denominator.value()
       == @rating.numerator.value() * @results.denominator.value()
 }
 
-spec fn count_above(ratings: [Integer], value: Int) -> Int {
+pub spec fn plays(game: Game, team: Int) -> Bool { game.home == team or game.away == team }
+
+// By how much the team won, without the home advantage. Like the next term, it's multiplied by the
+// ratings' denominator, and is 0 for other teams' games.
+pub spec fn own_margin(ratings: Ratings, game: Game, team: Int) -> Int {
+  home_margin = ratings.denominator.value() * (game.entered.home_score - game.entered.away_score)
+    - if game.entered.is_neutral { 0 } else { fit.advantage(ratings) }
+  if game.home == team { home_margin } else if game.away == team { -home_margin } else { 0 }
+}
+
+pub spec fn opponent_rating(ratings: Ratings, at: Int, game: Game, team: Int) -> Int {
+  if not plays(game, team) { return 0 }
+  fit.rating(ratings, at, if game.home == team { game.away } else { game.home })
+}
+
+// The row counts its team's games, and each of its two parts is an average over them.
+pub spec fn Standing.averages(self, games: [Game], ratings: Ratings, at: Int) -> Bool {
+  @games == games.count(game => plays(game, @team))
+    and @results.numerator.value() == games.sum(game => own_margin(ratings, game, @team))
+    and @opposition.numerator.value()
+      == games.sum(game => opponent_rating(ratings, at, game, @team))
+    and @results.denominator.value() == ratings.denominator.value() * @games
+    and @opposition.denominator == @results.denominator
+}
+
+pub spec fn count_above(ratings: [Integer], value: Int) -> Int {
   ratings.count(other => other.value() > value)
 }
 
@@ -40,6 +69,7 @@ fn rank_of(ratings: [Integer], own: Integer) -> Int {
 fn standing_of(solved: Fit, at: Size, team: Size) -> Standing {
   require at < solved.league.size, team < solved.league[at].teams.size
   claim result.team == team and result.adds_up()
+  claim result.averages(solved.league[at].games, solved.ratings, at)
   claim result.rating.numerator == solved.ratings.by_group[at][team]
   claim result.rating.denominator == solved.ratings.denominator
   claim result.rank == 1 + count_above(solved.ratings.by_group[at], result.rating.numerator.value())
@@ -51,6 +81,11 @@ fn standing_of(solved: Fit, at: Size, team: Size) -> Standing {
   for done, game in all_games {
     invariant results.value() + opposition.value() - games * ratings[team].value()
       == fit.team_misses(all_games[..done], solved.ratings, at, team)
+    invariant games == all_games[..done].count(each => plays(each, team))
+    invariant results.value()
+      == all_games[..done].sum(each => own_margin(solved.ratings, each, team))
+    invariant opposition.value()
+      == all_games[..done].sum(each => opponent_rating(solved.ratings, at, each, team))
 
     if game.home != team and game.away != team { continue }
     var margin = denominator.mul_int(game.margin())
@@ -77,11 +112,23 @@ fn standing_of(solved: Fit, at: Size, team: Size) -> Standing {
 // Returns one group's table, from the top down. Teams that tie are in order of their names.
 pub fn of_group(solved: Fit, at: Size) -> List<Standing> {
   require at < solved.league.size
-  claim result.size == solved.league[at].teams.size
+
+  // Each of the group's teams has one row, and there are no others.
+  claim result.size == solved.league[at].teams.size and result.all_distinct(row => row.team)
+  claim every row in result { row.team < solved.league[at].teams.size }
+  claim every team in 0..solved.league[at].teams.size {
+    any row in result { row.team == team }
+  }
+
+  claim every row in result { row.averages(solved.league[at].games, solved.ratings, at) }
   claim every row in result {
     row.adds_up()
       and row.rating.numerator.value() == fit.rating(solved.ratings, at, row.team)
       and row.rating.denominator == solved.ratings.denominator
+  }
+
+  claim every row in result {
+    row.rank == 1 + count_above(solved.ratings.by_group[at], row.rating.numerator.value())
   }
 
   // A team is ranked ahead of another just if its exact rating is higher, so only equals tie.
@@ -93,9 +140,16 @@ pub fn of_group(solved: Fit, at: Size) -> List<Standing> {
 
   claim every i in 1..result.size { result[i - 1].rank <= result[i].rank }
 
+  teams = solved.league[at].alphabetical()
   var rows = List<Standing>()
-  for team in solved.league[at].alphabetical() { rows.push(standing_of(solved, at, team)) }
+  for done, team in teams {
+    invariant rows.size == done and every i in 0..done { rows[i].team == teams[i] }
 
+    rows.push(standing_of(solved, at, team))
+  }
+
+  prove rows.all_distinct(row => row.team)
   rows.sort_by(row => row.rank)
+  proof pigeonhole_in_range(rows, row => row.team, 0, teams.size)
   rows
 }
