@@ -6,9 +6,13 @@ import big { Integer }
 import ./exact
 import ./groups { Game, Group }
 import ./solver { Ratings }
+import ./venues
 
 pub type Fit { pub readonly league: List<Group>, pub readonly ratings: Ratings }
   claim is_balanced(@league, @ratings)
+  // There's a home advantage just if some group's schedule can reveal one.
+  claim (@ratings.home_advantage is not none)
+    == any group in @league { venues.tells_advantage_apart(group) }
 
 // These terms, like the numbers in a Ratings, are all multiplied by its denominator.
 pub spec fn rating(ratings: Ratings, group: Int, team: Int) -> Int {
@@ -108,13 +112,17 @@ fn check_group(group: Group, ratings: Ratings, at: Size) -> Integer? {
   if team_totals.all(total => total.is_zero()) { home_total } else { none }
 }
 
-// Returns none if the ratings aren't a best fit for the league, or don't sum to zero in each group.
+// Returns none if the ratings aren't a best fit for the league, or don't sum to zero in each group,
+// or are wrong about whether the schedule reveals a home advantage.
 pub fn Fit.checked(take league: List<Group>, take ratings: Ratings) -> Fit? {
   claim if result is some(fit) { fit.league == old league and fit.ratings == old ratings }
 
   if not exact.is_positive(ratings.denominator) or ratings.by_group.size != league.size {
     return none
   }
+
+  is_revealed = league.any(group => venues.reveals_advantage(group))
+  if is_revealed != (ratings.home_advantage is not none) { return none }
 
   var home_total = Integer.from_int(0)
   for at, group in league {
