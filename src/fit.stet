@@ -152,3 +152,20 @@ pub proof fn nothing_fits_better(fit: Fit, other: Ratings) {
 
   league_bound(fit.league, fit.ratings, other, fit.league.size)
 }
+
+// The organizer is never given a home advantage when a different one would fit the margins as well.
+pub proof fn no_other_advantage_fits(fit: Fit, other: Ratings) {
+  require fit.ratings.home_advantage is not none
+  require square(fit.ratings.denominator.value())
+      * squared_error(fit.league, other, fit.league.size)
+    <= square(other.denominator.value()) * squared_error(fit.league, fit.ratings, fit.league.size)
+  claim advantage(other) * fit.ratings.denominator.value()
+    == advantage(fit.ratings) * other.denominator.value()
+
+  league_bound(fit.league, fit.ratings, other, fit.league.size)
+  prove home_misses(fit.league, fit.ratings, fit.league.size) == 0
+  prove league_disagreement(fit.league, fit.ratings, other, fit.league.size) <= 0
+  if fit.league.find_where(group => venues.tells_advantage_apart(group)) is some(at) {
+    agreement_fixes_advantage(fit.league[at], fit.ratings, other, at)
+  }
+}

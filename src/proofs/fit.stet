@@ -14,6 +14,31 @@ spec fn cross(games: [Game], best: Ratings, other: Ratings, at: Int) -> Int {
   games.sum(game => miss(best, at, game) * predicted(other, at, game))
 }
 
+// How far apart the two predictions of a game are, times both denominators.
+spec fn difference(best: Ratings, other: Ratings, at: Int, game: Game) -> Int {
+  other.denominator.value() * predicted(best, at, game)
+    - best.denominator.value() * predicted(other, at, game)
+}
+
+spec fn disagreement(games: [Game], best: Ratings, other: Ratings, at: Int) -> Int {
+  claim result >= 0
+  claim result > 0 or every game in games { difference(best, other, at, game) == 0 }
+
+  last = games.last() else return 0
+  disagreement(games[..games.size - 1], best, other, at) + square(difference(best, other, at, last))
+}
+
+spec fn league_disagreement(league: [Group], best: Ratings, other: Ratings, count: Int) -> Int {
+  claim result >= 0
+  claim result > 0
+    or count > league.size
+    or every at in 0..count { disagreement(league[at].games, best, other, at) == 0 }
+
+  if not 0 < count <= league.size { return 0 }
+  league_disagreement(league, best, other, count - 1)
+    + disagreement(league[count - 1].games, best, other, count - 1)
+}
+
 proof fn weighted_is_zero(games: [Game], best: Ratings, other: Ratings, at: Int, teams: Int) {
   require every team in 0..teams { team_misses(games, best, at, team) == 0 }
   claim weighted(games, best, other, at, teams) == 0
@@ -59,19 +84,12 @@ proof fn cross_by_teams(games: [Game], best: Ratings, other: Ratings, at: Int, t
 }
 
 // `margin` is predicted as `p / d` and as `q / e`.
-proof fn square_bound(margin: Int, d: Int, p: Int, e: Int, q: Int) {
+proof fn square_expanded(margin: Int, d: Int, p: Int, e: Int, q: Int) {
   claim square(d) * square(e * margin - q)
-    >= square(e) * square(d * margin - p)
-      + 2 * e * e * ((d * margin - p) * p)
-      - 2 * e * d * ((d * margin - p) * q)
-
-  // The two sides differ by a square, which can't be negative.
-  prove square(d) * square(e * margin - q)
     == square(e) * square(d * margin - p)
       + 2 * e * e * ((d * margin - p) * p)
       - 2 * e * d * ((d * margin - p) * q)
       + square(e * p - d * q)
-  prove square(e * p - d * q) >= 0
 }
 
 proof fn games_bound(games: [Game], best: Ratings, other: Ratings, at: Int) {
@@ -81,12 +99,13 @@ proof fn games_bound(games: [Game], best: Ratings, other: Ratings, at: Int) {
     >= square(e) * games.sum(game => square(miss(best, at, game)))
       + 2 * e * e * cross(games, best, best, at)
       - 2 * e * d * cross(games, best, other, at)
+      + disagreement(games, best, other, at)
 
   if games.size > 0 {
     spec earlier = games[..games.size - 1]
     spec last = games[games.size - 1]
     games_bound(earlier, best, other, at)
-    square_bound(
+    square_expanded(
       last.entered.home_score - last.entered.away_score,
       d,
       predicted(best, at, last),
@@ -113,6 +132,7 @@ proof fn league_bound(league: [Group], best: Ratings, other: Ratings, count: Int
   spec e = other.denominator.value()
   claim square(d) * squared_error(league, other, count)
     >= square(e) * squared_error(league, best, count)
+      + league_disagreement(league, best, other, count)
       + (2 * e * e * advantage(best) - 2 * e * d * advantage(other)) * home_misses(
         league, best, count,
       )
@@ -127,4 +147,21 @@ proof fn league_bound(league: [Group], best: Ratings, other: Ratings, count: Int
     weighted_is_zero(group.games, best, best, at, group.teams.size)
     weighted_is_zero(group.games, best, other, at, group.teams.size)
   }
+}
+
+// If two answers predict every game alike, the difference between them is an imitation.
+proof fn agreement_fixes_advantage(group: Group, best: Ratings, other: Ratings, at: Int) {
+  require venues.tells_advantage_apart(group), disagreement(group.games, best, other, at) == 0
+
+  spec d = best.denominator.value()
+  spec e = other.denominator.value()
+  claim advantage(other) * d == advantage(best) * e
+
+  spec imitation = venues.Imitation {
+    advantage: advantage(other) * d - advantage(best) * e,
+    strengths: range_list(0, group.teams.size)
+      .map(team => e * rating(best, at, team) - d * rating(other, at, team)),
+  }
+
+  prove imitation.fools(group)
 }
