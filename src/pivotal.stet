@@ -1,10 +1,12 @@
 // Finds the single games whose removal would change who leads a group.
 import big { Integer }
 import parallel
+import ./fit { Fit }
 import ./groups { Game, Group }
 import ./matrix { Inverse }
 import ./scores { Result }
 import ./solver { Evidence, Solution }
+import ./standings
 
 // What would become of a group. `dropped` has the teams that would be left with no games, and
 // `leaders` has those that would rank first in each part that remained.
@@ -25,10 +27,31 @@ type Current {
   elsewhere: Evidence,
 }
 
+spec fn rating_of(ratings: [Integer], team: Int) -> Int {
+  if ratings.get(team) is some(rating) { rating.value() } else { 0 }
+}
+
+// The team is one of these, and none of them is rated higher.
+spec fn leads(teams: [Size], ratings: [Integer], team: Size) -> Bool {
+  teams.has(team) and every other in teams { rating_of(ratings, other) <= rating_of(ratings, team) }
+}
+
 // Returns the highest rated of these teams, in the order that they were given.
 fn leaders_among(teams: [Size], ratings: [Integer]) -> List<Size> {
+  claim every team: Size { result.has(team) == leads(teams, ratings, team) }
+  claim result.is_empty() == teams.is_empty()
+  claim if teams.all_distinct(team => team) { result.all_distinct(team => team) }
+
   var leaders = List<Size>()
-  for team in teams {
+  for done, team in teams {
+    invariant leaders.is_empty() == (done == 0)
+    invariant every each in leaders { leads(teams[..done], ratings, each) }
+    invariant every each in teams[..done] {
+      leaders.has(each) or rating_of(ratings, each) < rating_of(ratings, leaders[0])
+    }
+
+    invariant if teams.all_distinct(each => each) { leaders.all_distinct(each => each) }
+
     lead = if leaders.first() is some(leader) { ratings[team].compare(ratings[leader]) } else { 0 }
     if lead > 0 { leaders.clear() }
     if lead >= 0 { leaders.push(team) }
@@ -37,13 +60,30 @@ fn leaders_among(teams: [Size], ratings: [Integer]) -> List<Size> {
   leaders
 }
 
-fn Current.new(position: Size, group: Group, solution: Solution, evidence: Evidence) -> Current {
+fn Current.new(solved: Fit, position: Size, solution: Solution, evidence: Evidence) -> Current {
+  require position < solved.league.size
+  claim result.position == position and result.names == solved.league[position].teams
+
+  // The leaders are just the teams that the group's table ranks first.
+  claim every team in result.leaders { team < result.names.size }
+  claim every row in standings.of_group(solved, position) {
+    result.leaders.has(row.team) == (row.rank == 1)
+  }
+
+  group = solved.league[position]
   teams = group.alphabetical()
-  ratings = solution.scaled_ratings(evidence.home_advantage())
+  ratings = solved.ratings.by_group[position]
+  leaders = leaders_among(teams, ratings)
+  prove every team in teams {
+    leaders.has(team) == (standings.count_above(ratings, rating_of(ratings, team)) == 0)
+  } by {
+    none_is_above_a_leader(teams, ratings, team)
+  }
+
   Current {
     position,
     names: group.teams,
-    leaders: leaders_among(teams, ratings),
+    leaders,
     teams,
     solution,
     ratings,
@@ -51,15 +91,42 @@ fn Current.new(position: Size, group: Group, solution: Solution, evidence: Evide
   }
 }
 
+proof fn none_is_above_a_leader(teams: [Size], ratings: [Integer], team: Size) {
+  require teams.has(team), every each in teams { each < ratings.size }
+  require every at in 0..ratings.size {
+    any each in teams { each == at }
+  }
+
+  claim leads(teams, ratings, team)
+    == (standings.count_above(ratings, rating_of(ratings, team)) == 0)
+}
+
+// A part with only one team has no games, and so no leader.
+spec fn leads_a_part(parts: [List<Size>], ratings: [Integer], team: Size) -> Bool {
+  any part in parts { part.size > 1 and leads(part, ratings, team) }
+}
+
 // Returns none if these parts of the group, with these ratings, have the leaders that it has now.
 fn Current.change(self, parts: [List<Size>], ratings: [Integer]) -> Change? {
+  claim (result is none)
+    == every team: Size { @leaders.has(team) == leads_a_part(parts, ratings, team) }
+  claim if result is some(change) { change.group == @position }
+
   leaders = parts.filter(part => part.size > 1).map(part => leaders_among(part, ratings))
-  if leaders.flat_map(teams => teams).sorted() == @leaders.sorted() { return none }
+  everyone = leaders.flat_map(teams => teams)
+  prove every team: Size { everyone.has(team) == leads_a_part(parts, ratings, team) }
+  if has_same_teams(everyone, @leaders) { return none }
   Change {
     group: @position,
     dropped: parts.filter(part => part.size == 1).map(part => @names[part[0]]),
     leaders: leaders.map(teams => teams.map(team => @names[team])),
   }
+}
+
+fn has_same_teams(a: [Size], b: [Size]) -> Bool {
+  claim result == every team: Size { a.has(team) == b.has(team) }
+
+  a == b or (a.all(team => b.has(team)) and b.all(team => a.has(team)))
 }
 
 // The only game between two parts of a group is matched exactly, whatever its score. So it says
@@ -86,8 +153,26 @@ fn changes_without(game: Game, own: Current, inverse: Inverse, league: [Current]
 
 // Returns each different result in the group once, in order of its teams' names, with its count.
 fn distinct_games(group: Group) -> List<(Game, Int)> {
+  claim result.all_distinct(((game, _)) => game)
+  claim every (game, copies) in result {
+    group.games.has(game) and copies == group.games.count_of(game)
+  }
+
+  claim every game in group.games {
+    any (listed, _) in result { listed == game }
+  }
+
   var counts = Map<Game, Int>()
-  for game in group.games { counts.increment(game) }
+  for done, game in group.games {
+    invariant every each: Game {
+      (counts.get(each) else 0) == group.games[..done].count_of(each)
+    }
+
+    invariant every each, _ in counts { group.games.has(each) }
+    invariant every each in group.games[..done] { counts.has(each) }
+
+    counts.increment(game)
+  }
 
   keys = group.teams.map(name => scores.team_key(name))
   counts.map((game, count) => (game, count)).sorted_by(((game, _)) => {
@@ -102,19 +187,43 @@ fn distinct_games(group: Group) -> List<(Game, Int)> {
   })
 }
 
-// `inverses` and `solutions` have an item for each of the league's groups.
-pub fn find(league: [Group], inverses: [Inverse], solutions: [Solution]) -> List<PivotalGame> {
-  evidence = Evidence.of(solutions)
-  currents = List.filled_by(league.size, at => Current(at, league[at], solutions[at], evidence))
-  var found = List<PivotalGame>()
-  for at, group in league {
-    tried = parallel.map(distinct_games(group), ((game, copies)) => PivotalGame {
-      entered: game.entered,
-      copies,
-      changes: changes_without(game, currents[at], inverses[at], currents),
-    })
+fn find_in_group(
+  group: Group,
+  own: Current,
+  inverse: Inverse,
+  league: [Current],
+) -> List<PivotalGame> {
+  // Every game is tried, and it's listed just if its removal would change something.
+  claim every game in group.games {
+    if not changes_without(game, own, inverse, league).is_empty() {
+      any listed in result { listed.entered == game.entered }
+    }
+  }
 
-    found.append(tried.filter(game => not game.changes.is_empty()))
+  claim every listed in result {
+    not listed.changes.is_empty() and any game in group.games {
+      game.entered == listed.entered
+        and listed.copies == group.games.count_of(game)
+        and listed.changes == changes_without(game, own, inverse, league)
+    }
+  }
+
+  tried = parallel.map(distinct_games(group), ((game, copies)) => PivotalGame {
+    entered: game.entered,
+    copies,
+    changes: changes_without(game, own, inverse, league),
+  })
+
+  tried.filter(game => not game.changes.is_empty())
+}
+
+// `inverses` and `solutions` have an item for each of the league's groups.
+pub fn find(solved: Fit, inverses: [Inverse], solutions: [Solution]) -> List<PivotalGame> {
+  evidence = Evidence.of(solutions)
+  currents = List.filled_by(solved.league.size, at => Current(solved, at, solutions[at], evidence))
+  var found = List<PivotalGame>()
+  for at, group in solved.league {
+    found.append(find_in_group(group, currents[at], inverses[at], currents))
   }
 
   found

@@ -3,7 +3,9 @@ import ./samples { Draws, results_in, results_of }
 
 fn find_in(league: [Group]) -> List<PivotalGame> {
   inverses = league.map(group => solver.invert_schedule(group))
-  find(league, inverses, List.filled_by(league.size, at => Solution(league[at], inverses[at])))
+  solutions = List.filled_by(league.size, at => Solution(league[at], inverses[at]))
+  solved = Fit.checked(league, solver.combine(solutions)) else panic("the solver is right")
+  find(solved, inverses, solutions)
 }
 
 // Deletes each game in turn, and has the model solve what's left from the start.

@@ -153,7 +153,7 @@ fn describe(results: [Result], precision: Precision) -> Text {
 
   var sections: List<Text> = [summary(league) + home_advantage(solved.ratings, precision)]
   for at in 0..league.size { sections.push(group_table(solved, at, precision)) }
-  sections.push(pivotal_games(pivotal.find(league, inverses, solutions), league.size))
+  sections.push(pivotal_games(pivotal.find(solved, inverses, solutions), league.size))
   sections.push(best_match(next_match.suggest(league, inverses), league))
   sections.join("\n")
 }
