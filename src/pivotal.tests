@@ -69,3 +69,23 @@ test "lists just the games whose deletion changes the leaders" (draws: Draws) {
   set_time_limit(120s)
   expect_matches_model(results_of(draws))
 }
+
+// Every league of up to three games among three teams, where a margin is 0 or 1.
+test "agrees with the model on every small league" {
+  set_time_limit(120s)
+  var games = List<Result>()
+  for pair in ["AB", "BA", "AC", "CA", "BC", "CB"] {
+    for score in 0..2 {
+      line = "{pair[..1]},{score},{pair[1..]},0"
+      games.append(results_in("{line}; {line},neutral"))
+    }
+  }
+
+  for i, first in games {
+    expect_matches_model([first])
+    for j in i..games.size {
+      expect_matches_model([first, games[j]])
+      for third in games[j..] { expect_matches_model([first, games[j], third]) }
+    }
+  }
+}

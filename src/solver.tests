@@ -4,7 +4,10 @@ import ./scores { Result }
 
 fn solve(results: [Result]) -> Solved {
   league = groups.split(results)
-  found = combine(league.map(group => Solution(group, invert_schedule(group))))
+  by_name(league, combine(league.map(group => Solution(group, invert_schedule(group)))))
+}
+
+fn by_name(league: [Group], found: Ratings) -> Solved {
   var ratings = Map<Text, Ratio>()
   for at, group in league {
     for team, name in group.teams {
@@ -50,4 +53,32 @@ test "a home advantage that one group reveals applies to the others" {
 test "agrees with the textbook's equations" (draws: Draws) {
   results = results_of(draws)
   expect solve(results) == model.solve(results)
+}
+
+test "taking a game out gives the exact ratings that solving without it does" (draws: Draws) {
+  set_time_limit(120s)
+  results = results_of(draws)
+  league = groups.split(results)
+  solutions = league.map(group => Solution(group, invert_schedule(group)))
+  for at, group in league {
+    inverse = invert_schedule(group)
+    for game in group.games {
+      var rest = copy results
+      rest.remove(results.find(game.entered) else panic("it was entered"))
+      home_side = model.linked_to(rest, game.entered.home)
+      pull = pull_of(game, inverse, group.teams.size)
+      shortcut = solutions[at].without(game, pull)
+      expect (shortcut is not none) == home_side.has(game.entered.away)
+
+      if shortcut is some(reduced) {
+        var updated = copy solutions
+        updated[at] = reduced
+        expect by_name(league, combine(updated)) == model.solve(rest)
+      } else {
+        for team, name in group.teams {
+          expect (pull[team] == pull[game.home]) == home_side.has(name)
+        }
+      }
+    }
+  }
 }
