@@ -1,3 +1,6 @@
+import ./model
+import ./model_report
+
 fn fraction(numerator: Int, denominator: Int) -> Fraction {
   Fraction { numerator: Integer.from_int(numerator), denominator: Integer.from_int(denominator) }
 }
@@ -29,4 +32,11 @@ test "rounds halves away from zero, and never prints a signed zero" {
     fraction(19999, 200),
   ]
   expect numbers.map(each => each.rounded_text()) == ["+0.13", "-0.13", "0.00", "+0.01", "+100.00"]
+}
+
+test "any fraction prints as the model prints it" (numerator: i32, denominator_less_one: u16) {
+  denominator = Int(denominator_less_one) + 1
+  expected = model.ratio(numerator, denominator)
+  expect fraction(numerator, denominator).exact_text() == model_report.figure(expected, true)
+  expect fraction(numerator, denominator).rounded_text() == model_report.figure(expected, false)
 }

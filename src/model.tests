@@ -102,6 +102,22 @@ pub fn solve(results: [Result]) -> Solved {
 
 pub fn Solved.rating(self, team: Str) -> Ratio { @ratings.get(team) else panic("it has played") }
 
+pub data Parts { games: Int, results: Ratio, opposition: Ratio }
+
+pub fn Solved.parts(self, results: [Result], team: Str) -> Parts {
+  played = results.filter(game => side(game, team) != 0)
+  var margins = ratio(0, 1), opponents = ratio(0, 1)
+  for game in played {
+    bonus = if game.is_neutral { ratio(0, 1) } else { @home_advantage else ratio(0, 1) }
+    margin = ratio(game.home_score - game.away_score, 1).minus(bonus)
+    margins = margins.plus(margin.times(ratio(side(game, team), 1)))
+    opponents = opponents.plus(@rating(if game.home == team { game.away } else { game.home }))
+  }
+
+  share = ratio(1, played.size)
+  Parts { games: played.size, results: margins.times(share), opposition: opponents.times(share) }
+}
+
 // Returns every team that no team in its own group is rated above.
 pub fn leaders(results: [Result]) -> List<Text> {
   solved = solve(results)

@@ -1,5 +1,7 @@
 import random
-import ./samples { Draws, results_in, results_of }
+import ./model
+import ./model_report
+import ./samples { Draw, Draws, Spelling, TypedDraw, TypedDraws, csv_of, results_in, results_of }
 
 test "one group, with a home advantage" {
   expect text(results_in("Ash,5,Elm,0; Elm,0,Ash,1; Oak,1,Elm,1,neutral"), :exact) == """
@@ -77,4 +79,48 @@ test "shuffling the results changes nothing" (draws: Draws, seed: u32) {
   var shuffled = copy results, generator = random.new(seed)
   generator.shuffle(edit shuffled)
   expect text(shuffled, :exact) == text(results, :exact)
+}
+
+fn without_padding(line: Str) -> Text {
+  line.split_text("  ").map(cell => cell.trim()).filter(cell => not cell.is_empty()).join(" | ")
+}
+
+fn expect_matches_model(draws: [TypedDraw]) {
+  meant = results_of(draws.map(typed => typed.draw))
+  for precision in Precision.all {
+    var expected = model_report.lines_for(meant, precision == :exact).join("\n")
+    for team in model.teams(meant) {
+      expected = expected.replace(team, samples.shown_name(draws, team))
+    }
+
+    printed = text(results_in(csv_of(draws)), precision)
+    expect printed.lines().map(line => without_padding(line)).join("\n") == expected
+  }
+}
+
+test "every word and figure is where the model puts it" (draws: TypedDraws) {
+  set_time_limit(120s)
+  expect_matches_model(draws)
+}
+
+// Generated values lean toward a few teams. Even draws, and few of them, make more groups and
+// splits.
+test "sparse leagues are reported as the model reports them" (seed: u32) {
+  set_time_limit(120s)
+  var generator = random.new(seed), draws = List<TypedDraw>()
+  for _ in 0..3 + generator.below(6) {
+    draws.push(TypedDraw {
+      draw: Draw {
+        home: generator.below(7),
+        away: generator.below(7),
+        home_score: generator.below(4),
+        away_score: generator.below(4),
+        is_neutral: generator.below(4) == 0,
+      },
+      home: Spelling.all[generator.below(Spelling.all.size)],
+      away: Spelling.all[generator.below(Spelling.all.size)],
+    })
+  }
+
+  expect_matches_model(draws)
 }

@@ -32,20 +32,11 @@ test "each row agrees with the model" (draws: Draws) {
     expect rows.map(row => group.teams[row.team]).sorted() == group.teams.sorted()
     for row in rows {
       name = group.teams[row.team]
-      played = results.filter(game => model.side(game, name) != 0)
-      var margins = ratio(0, 1), opponents = ratio(0, 1)
-      for game in played {
-        bonus = if game.is_neutral { ratio(0, 1) } else { expected.home_advantage else ratio(0, 1) }
-        margin = ratio(game.home_score - game.away_score, 1).minus(bonus)
-        margins = margins.plus(margin.times(ratio(model.side(game, name), 1)))
-        opponents =
-          opponents.plus(expected.rating(if game.home == name { game.away } else { game.home }))
-      }
-
-      expect row.games == played.size
+      parts = expected.parts(results, name)
+      expect row.games == parts.games
       expect small(row.rating) == expected.rating(name)
-      expect small(row.results) == margins.times(ratio(1, played.size))
-      expect small(row.opposition) == opponents.times(ratio(1, played.size))
+      expect small(row.results) == parts.results
+      expect small(row.opposition) == parts.opposition
       expect row.rank
         == 1 + group.teams.count(other => expected.rating(other).exceeds(expected.rating(name)))
     }
