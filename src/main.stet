@@ -26,6 +26,16 @@ fn read_results(file: cli.FileOrDash?) -> List<scores.Result> {
 }
 
 fn run(options: Options) {
+  // A run that succeeds has printed the whole report for the results that it read, and no more.
+  claim if succeeds {
+    any read_results(_) returned results {
+      io.printed() == report.text(results, if options.exact { :exact } else { :rounded }).bytes
+    }
+  }
+
+  // Nothing is printed unless all of the scores could be read.
+  claim before io.with_stdout(_) { read_results returned _ }
+
   results = read_results(options.file)
   output = report.text(results, if options.exact { :exact } else { :rounded })
   io.with_stdout(printer => printer(output)) catch e {

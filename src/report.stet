@@ -11,6 +11,8 @@ import ./standings { Standing }
 
 pub type Precision = rounded | exact
 
+const headings: List<Text> = ["Rank", "Team", "Games", "Rating", "= Results", "+ Opposition"]
+
 fn Precision.show(self, number: Fraction) -> Text {
   match self {
     :rounded => number.rounded_text()
@@ -46,15 +48,34 @@ fn has_hidden_gap(rows: [Standing], precision: Precision) -> Bool {
   false
 }
 
-fn group_table(solved: Fit, at: Size, precision: Precision) -> Text {
-  group = solved.league[at]
-  rows = standings.of_group(solved, at)
-  var cells: List<List<Text>> = [["Rank", "Team", "Games", "Rating", "= Results", "+ Opposition"]]
+// The line shows this row of the table, with each value under its own heading.
+spec fn shows(line: [Text], row: Standing, rows: [Standing], names: [Text]) -> Bool {
+  is_tied = rows.count(other => other.rank == row.rank) > 1
+  line.size == headings.size
+    and under(line, "Rank") == (if is_tied { "={row.rank}" } else { "{row.rank}" })
+    and under(line, "Team") == names.get(row.team)
+    and under(line, "Games") == "{row.games}"
+}
+
+spec fn under(line: [Text], heading: Str) -> Text? {
+  if headings.find_where(each => each == heading) is some(column) { line.get(column) } else { none }
+}
+
+fn table_cells(rows: [Standing], names: [Text], precision: Precision) -> List<List<Text>> {
+  claim result.size == rows.size + 1 and result[0] == headings
+  claim every i, row in rows {
+    shows(result[i + 1], row, rows, names)
+      and under(result[i + 1], "Rating") == precision.show(row.rating)
+      and under(result[i + 1], "= Results") == precision.show(row.results)
+      and under(result[i + 1], "+ Opposition") == precision.show(row.opposition)
+  }
+
+  var cells: List<List<Text>> = [headings]
   for row in rows {
     is_tied = rows.count(other => other.rank == row.rank) > 1
     cells.push([
       if is_tied { "={row.rank}" } else { "{row.rank}" },
-      group.teams[row.team],
+      names[row.team],
       "{row.games}",
       precision.show(row.rating),
       precision.show(row.results),
@@ -62,12 +83,34 @@ fn group_table(solved: Fit, at: Size, precision: Precision) -> Text {
     ])
   }
 
-  var output = ""
-  if solved.league.size > 1 {
-    output += "Group {at + 1}: {counts(group.teams.size, group.games.size)}\n"
-  }
+  cells
+}
 
-  output += unicode.format_table(cells, [:right, :left, :right, :right, :right, :right])
+fn laid_out(rows: [Standing], names: [Text], precision: Precision) -> Text {
+  unicode.format_table(table_cells(rows, names, precision), [
+    :right,
+    :left,
+    :right,
+    :right,
+    :right,
+    :right,
+  ])
+}
+
+fn title(league: [Group], at: Size) -> Text {
+  if league.size == 1 { return "" }
+  "Group {at + 1}: {counts(league[at].teams.size, league[at].games.size)}\n"
+}
+
+fn group_table(solved: Fit, at: Size, precision: Precision) -> Text {
+  // Below a group's title come its own proved standings, with its own teams' names.
+  claim (
+    title(solved.league, at).bytes
+      + laid_out(standings.of_group(solved, at), solved.league[at].teams, precision).bytes
+  ).is_prefix_of(result.bytes)
+
+  rows = standings.of_group(solved, at)
+  var output = title(solved.league, at) + laid_out(rows, solved.league[at].teams, precision)
   if has_hidden_gap(rows, precision) {
     output += "Some of these ratings differ by too little to show. Use --exact to see them.\n"
   }
@@ -140,22 +183,44 @@ fn best_match(suggestion: Suggestion, league: [Group]) -> Text {
   }
 }
 
-fn describe(results: [Result], precision: Precision) -> Text {
-  if results.is_empty() {
-    return "No games have been played, so there's nothing to rate.\n"
-  }
+// All that the report has to say.
+type Findings { solved: Fit, pivotal: List<PivotalGame>, suggestion: Suggestion }
+
+fn Findings.of(results: [Result]) -> Findings {
+  require results.size > 0
+  claim result.solved.league == groups.league_of(results)
 
   league = groups.league_of(results)
   inverses = league.map(group => solver.invert_schedule(group))
   solutions = List.filled_by(league.size, at => Solution(league[at], inverses[at]))
   solved =
     Fit.checked(league, solver.combine(solutions)) else panic("the solver finds the best fit")
+  Findings {
+    pivotal: pivotal.find(solved, inverses, solutions),
+    suggestion: next_match.suggest(solved.league, inverses),
+    solved,
+  }
+}
 
-  var sections: List<Text> = [summary(league) + home_advantage(solved.ratings, precision)]
-  for at in 0..league.size { sections.push(group_table(solved, at, precision)) }
-  sections.push(pivotal_games(pivotal.find(solved, inverses, solutions), league.size))
-  sections.push(best_match(next_match.suggest(league, inverses), league))
-  sections.join("\n")
+fn Findings.sections(self, precision: Precision) -> List<Text> {
+  // Each group's table is there once, in order, after the summary.
+  claim result.size == @solved.league.size + 3
+  claim every at in 0..@solved.league.size { result[at + 1] == group_table(@solved, at, precision) }
+
+  league = @solved.league
+  var sections: List<Text> = [summary(league) + home_advantage(@solved.ratings, precision)]
+  for at in 0..league.size { sections.push(group_table(@solved, at, precision)) }
+  sections.push(pivotal_games(@pivotal, league.size))
+  sections.push(best_match(@suggestion, league))
+  sections
+}
+
+fn describe(results: [Result], precision: Precision) -> Text {
+  if results.is_empty() {
+    return "No games have been played, so there's nothing to rate.\n"
+  }
+
+  Findings.of(results).sections(precision).join("\n")
 }
 
 // Returns everything that the command prints. The results are sorted first, so that nothing after
