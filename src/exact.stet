@@ -3,6 +3,8 @@ import big { Integer }
 
 // For a divisor that's known to go in evenly.
 pub fn divide(dividend: Integer, divisor: Integer) -> Integer {
+  claim result.value() * divisor.value() == dividend.value()
+
   division = dividend.div_rem_truncated(divisor) else panic("the divisor isn't zero")
   if not division.remainder.is_zero() { panic("the division leaves no remainder") }
   division.quotient
@@ -59,6 +61,10 @@ pub fn Fraction.compare(self, other: Fraction) -> Int {
 }
 
 pub fn Fraction.reduced(self) -> Fraction {
+  // It's still the same number.
+  claim result.numerator.value() * @denominator.value()
+    == @numerator.value() * result.denominator.value()
+
   common = gcd(@numerator, @denominator)
   Fraction { numerator: divide(@numerator, common), denominator: divide(@denominator, common) }
 }
@@ -70,10 +76,19 @@ pub fn Fraction.exact_text(self) -> Text {
   if lowest.denominator.to_int() == 1 { whole } else { "{whole}/{lowest.denominator}" }
 }
 
-// Returns the number to two places, as in +2.33 or 0.00. A half is rounded away from zero.
-pub fn Fraction.rounded_text(self) -> Text {
-  hundredths = @numerator.mul_int(100).div_rounded(@denominator, :half_up)
+// Returns the nearest whole number of hundredths. A half is rounded away from zero.
+fn Fraction.hundredths(self) -> Integer {
+  claim -@denominator.value()
+    <= 2 * (result.value() * @denominator.value() - 100 * @numerator.value())
+    <= @denominator.value()
+
+  @numerator.mul_int(100).div_rounded(@denominator, :half_up)
     else panic("a denominator is positive")
+}
+
+// Returns the number to two places, as in +2.33 or 0.00.
+pub fn Fraction.rounded_text(self) -> Text {
+  hundredths = @hundredths()
   digits = hundredths.abs().decimal().pad_start(3, '0')
   "{sign_of(hundredths)}{digits[..digits.size - 2]}.{digits[digits.size - 2..]}"
 }
