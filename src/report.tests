@@ -71,6 +71,20 @@ test "says what each removal would do" {
   )
 }
 
+test "the match may join groups that aren't listed next to each other" {
+  games = "A,1,B,0; C,1,D,0; C,1,D,0; E,1,F,0; F,1,G,0"
+  expect has_line(games, "Best match to add: F v C")
+  expect has_line(games, "It joins groups 1 and 3, so 6 more pairs of teams could be compared.")
+}
+
+test "a game is listed before the same score at a neutral venue" {
+  printed = text(results_in("A,1,B,0,neutral; A,1,B,0; A,0,B,2; B,0,A,0"), :rounded)
+  expect printed.lines()
+      .filter(line => line.contains("A 1, B 0"))
+      .map(line => without_padding(line))
+    == ["A 1, B 0 | B would lead", "A 1, B 0 (neutral) | B would lead"]
+}
+
 expect has_line("A,1,B,0", "There's no unplayed match to suggest, since every two teams have met.")
 expect text([], :rounded) == "No games have been played, so there's nothing to rate.\n"
 

@@ -25,6 +25,27 @@ test "reads what a spreadsheet or a person writes" {
   expect parse("").is_empty()
 }
 
+test "a heading is skipped wherever it is, but only if it's whole" {
+  expect parse("Ash,3,Elm,1\nhome,home score,away,away score\nElm,0,Oak,0")
+    == [game("Ash", 3, "Elm", 1), game("Elm", 0, "Oak", 0)]
+  expect mistake("Ash,3,Elm,1\nHome") == "2: {Problem.wrong_cell_count.message}"
+}
+
+test "a row may end in any of the usual ways" {
+  expect parse("Ash,3,Elm,1{each("\n", "\r\n", "\r")}Elm,0,Oak,0")
+    == [game("Ash", 3, "Elm", 1), game("Elm", 0, "Oak", 0)]
+}
+
+test "spacing doesn't make another team, even around an invisible character" {
+  expect team_key("Old \u{200b} Elm") == team_key("Old Elm")
+  expect team_key("OldElm") != team_key("Old Elm")
+}
+
+test "a line break or a tab in a name is a space, and a direction mark is refused" {
+  expect parse("\"Old{each("\n", "\t")}Elm\",1,Ash,0") == [game("Old Elm", 1, "Ash", 0)]
+  expect mistake("Ash{each("\u{200e}", "\u{202e}")},1,Elm,0") == "1: {Problem.unsafe_name.message}"
+}
+
 test "names the line of the first mistake" {
   expect mistake("Ash,1,Elm,0\n\nAsh,1,Elm\nx") == "3: {Problem.wrong_cell_count.message}"
   expect mistake("Ash,1,Elm,0,neutral,x") == "1: {Problem.wrong_cell_count.message}"
