@@ -193,6 +193,11 @@ pub fn league_of(results: [Result]) -> List<Group> {
       == results.count(game => scores.is_same_game(game, entered))
   }
 
+  // No name is in two groups.
+  claim every a in 0..result.size {
+    every b in 0..result.size { a == b or are_apart(result[a], result[b]) }
+  }
+
   // No team is listed twice under different spellings, in one group or in two.
   claim every these in result {
     every those in result {

@@ -226,6 +226,9 @@ fn describe(results: [Result], precision: Precision) -> Text {
 // Returns everything that the command prints. The results are sorted first, so that nothing after
 // that can depend on their order.
 pub fn text(results: [Result], precision: Precision) -> Text {
+  claim results.is_empty()
+    or result.bytes == Findings.of(results.sorted()).sections(precision).join("\n")
+
   describe(results.sorted(), precision)
 }
 
