@@ -163,7 +163,8 @@ pub proof fn no_other_advantage_fits(fit: Fit, other: Ratings) {
     == advantage(fit.ratings) * other.denominator.value()
 
   league_bound(fit.league, fit.ratings, other, fit.league.size)
-  prove home_misses(fit.league, fit.ratings, fit.league.size) == 0
+
+  // To fit as well, the other ratings have to predict every game just as these do.
   prove league_disagreement(fit.league, fit.ratings, other, fit.league.size) <= 0
   if fit.league.find_where(group => venues.tells_advantage_apart(group)) is some(at) {
     agreement_fixes_advantage(fit.league[at], fit.ratings, other, at)

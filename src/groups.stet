@@ -103,9 +103,6 @@ fn take_group(edit waiting: List<Result>) -> Group {
   var group = Group(waiting.remove(0))
   loop {
     invariant every left in waiting { all.has(left) }
-    invariant every name in group.teams {
-      any entered in all { involves(entered, name) }
-    }
 
     var unlinked = List<Result>()
     for at, next in waiting {
@@ -148,9 +145,6 @@ pub fn split(results: [Result]) -> List<Group> {
   var waiting = copy results, groups = List<Group>()
   while not waiting.is_empty() {
     invariant every left in waiting { results.has(left) }
-    invariant every group in groups {
-      every name in group.teams { scores.is_named(results, name) }
-    }
 
     invariant every entered: Result {
       groups.sum(group => group.times_played(entered)) + waiting.count_of(entered)

@@ -68,7 +68,6 @@ fn weakest_link(group: Group, inverse: Inverse) -> Pair? {
   teams = group.alphabetical()
   var weakest: Pair? = none, widest = Integer.from_int(0)
   for i, first in teams {
-    invariant if weakest is some(pair) { is_unplayed(group, pair.first, pair.second) }
     invariant if weakest is none {
       every a in 0..i {
         every b in a + 1..teams.size { met.has((teams[a], teams[b])) }
@@ -76,13 +75,6 @@ fn weakest_link(group: Group, inverse: Inverse) -> Pair? {
     }
 
     for j in i + 1..teams.size {
-      invariant if weakest is some(pair) { is_unplayed(group, pair.first, pair.second) }
-      invariant if weakest is none {
-        every a in 0..i {
-          every b in a + 1..teams.size { met.has((teams[a], teams[b])) }
-        }
-      }
-
       invariant if weakest is none {
         every b in i + 1..j { met.has((first, teams[b])) }
       }
@@ -139,7 +131,6 @@ fn best_outside(all: [Candidate], excluded: Size?) -> Candidate {
 
   var best: Candidate? = none
   for done, candidate in all {
-    invariant if best is some(found) { all.has(found) and found.member.group != excluded }
     invariant every other in all[..done] {
       other.member.group == excluded
         or (best is some(found) and other.group_size <= found.group_size)
@@ -193,9 +184,7 @@ pub fn suggest(league: [Group], inverses: [Inverse]) -> Suggestion {
       any each in all { each.member.group == done }
     }
 
-    spec first = all.size
     all.append(candidates(group, at, inverses[at]))
-    prove all[first].member.group == at
   }
 
   best = best_outside(all, none).member

@@ -46,11 +46,6 @@ fn leaders_among(teams: [Size], ratings: [Integer]) -> List<Size> {
   for done, team in teams {
     invariant leaders.is_empty() == (done == 0)
     invariant every each in leaders { leads(teams[..done], ratings, each) }
-    invariant every each in teams[..done] {
-      leaders.has(each) or rating_of(ratings, each) < rating_of(ratings, leaders[0])
-    }
-
-    invariant if teams.all_distinct(each => each) { leaders.all_distinct(each => each) }
 
     lead = if leaders.first() is some(leader) { ratings[team].compare(ratings[leader]) } else { 0 }
     if lead > 0 { leaders.clear() }

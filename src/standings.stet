@@ -148,7 +148,6 @@ pub fn of_group(solved: Fit, at: Size) -> List<Standing> {
     rows.push(standing_of(solved, at, team))
   }
 
-  prove rows.all_distinct(row => row.team)
   rows.sort_by(row => row.rank)
   proof pigeonhole_in_range(rows, row => row.team, 0, teams.size)
   rows

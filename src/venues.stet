@@ -57,6 +57,7 @@ fn forced_strengths(group: Group) -> List<Int> {
   linking = links(group)
   var strengths: List<Int> = [0]
   for team in 1..group.teams.size {
+    // Each team's link fixes its strength, given the earlier teams'.
     invariant strengths.size == team and are_forced(strengths, group)
 
     game = group.games[linking[team]]

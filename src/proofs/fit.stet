@@ -105,6 +105,8 @@ proof fn games_bound(games: [Game], best: Ratings, other: Ratings, at: Int) {
     spec earlier = games[..games.size - 1]
     spec last = games[games.size - 1]
     games_bound(earlier, best, other, at)
+
+    // The other's squared miss is the best's, plus two cross terms, plus a square.
     square_expanded(
       last.entered.home_score - last.entered.away_score,
       d,
