@@ -16,19 +16,22 @@ SPEC.md is a short brief, so these were decided here.
 ## Rules that must always hold
 1. Teams with no chain of games between them are never ranked against each other.
 2. No other ratings and home advantage match the margins better, by the sum of squared errors. A
-   home advantage is only given if the schedule can tell it apart from the teams' strength.
+   home advantage is given if, and only if, the schedule can tell it apart from the teams' strength.
 3. The ratings in each group sum to zero, and each rating is exactly its results plus its
    opposition.
 4. Two teams share a rank only if their ratings are exactly equal. Rounding never decides a rank.
 5. The order of the results never changes what's printed.
 6. A game is listed as changing the leader if, and only if, deleting it really does.
 7. The suggested match has never been played, and it joins two groups if there's more than one.
+   One is suggested unless every two teams have met.
 
 ## Other rules
 - Names that differ only in case, spacing, invisible characters or how an accent was typed are one
   team. It's shown by its commonest spelling, or the first in byte order if they tie.
 - A score is a whole number from 0 to 2^63 - 1. A game with a blank score is a mistake, and isn't
   taken for a fixture. So is a team that plays itself, or a name with a control character.
+- A tab or a line break in a name counts as a space. A text direction mark, such as U+200E, counts
+  as a control character, although it's invisible.
 - The first mistake stops the run, with its line number and no table.
 - Blank rows and headings are skipped wherever they are. No games at all isn't a mistake.
 - Two identical lines are two games. If removing one would change a leader, it's listed once, as

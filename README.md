@@ -55,8 +55,9 @@ For those, it prints:
       It joins groups 1 and 2, so 15 more pairs of teams could be compared.
 
 It exits with 1 for a mistake in the scores, 2 for a wrong option or a file that it can't read, and
-3 if it couldn't write the report. On four cores, 200 teams with 3,000 games take about a second,
-and 600 teams with 4,000 games take about half a minute.
+3 if it couldn't write the report. If the reader of a pipe goes away, it stops quietly with 141. On
+four cores, 200 teams with 3,000 games take about a second, and 600 teams with 4,000 games take
+about half a minute.
 
 ## Reading the table
 
@@ -73,25 +74,39 @@ as a return match. One loop is enough, so early in a season the figure can be fa
 
 ## What's proved, checked and tested
 
-Proved, for any results once they've been read:
+Proved, for any results once they've been read, whenever a report is printed. Each item also says
+where its proof stops.
 
-- A chain of games links every two teams in a group, no team is in two groups, and the groups hold
-  every game exactly as often as it was entered.
-- In a group's table, one team ranks ahead of another just if its exact rating is higher, and each
-  row's results and opposition add up to its rating.
-- Reordering the results doesn't change the report.
-- A suggested match is between teams that haven't met, and joins two groups if there are several.
+- **Groups.** A chain of games links every two teams in a group. No team is listed twice, in one
+  group or in two, under any spelling. The groups hold every game exactly as often as it was
+  entered, with its teams, scores and venue. Which spellings count as one team, and which of them is
+  shown, is only tested.
+- **Tables.** A group's table has each of its teams once, in order of rank. A rank is one more than
+  the number of teams in the group whose exact rating is higher. Results and opposition are the
+  averages described above, and add up to the rating.
+- **Printing.** The report has one table for each group, made of that group's rows, with each rank,
+  name and figure in the cell under its own heading. Putting a figure in lowest terms keeps its
+  value, and rounding finds the nearest hundredth. Writing a figure's digits, padding the cells, the
+  groups' titles and numbers, and every line outside the tables are only tested.
+- **Order.** Reordering the results doesn't change the report.
+- **Games that would change a leader.** The present leaders are just the teams that the tables rank
+  first. The search of a group tries every one of its games. Given the ratings without a game, and
+  the parts that a group would be in, a change is found just if the leaders differ. Working out
+  those ratings and parts is only tested, and so is gathering the changes of all the groups and
+  naming the new leaders. So the list as a whole is tested, and not proved.
+- **The best match.** With one group, it's between two different teams that haven't met, and there's
+  none just if every two have met. With several, it's between a team from each of the two largest.
+  That it's the best such pair is only tested.
 
-Checked on every run, which stops with no table if the check fails:
+Checked on every run, which stops with no table if the check fails. It's proved that an answer which
+passes the check has these properties. That the solver's answer always passes is only tested.
 
 - Each group's ratings sum to zero, and no other ratings and home advantage fit the margins better.
-  It's proved that an answer which passes the check has both properties. That the solver's answer
-  always passes is only tested.
+- A home advantage is given just if the schedule can tell it apart from the teams' strength. If one
+  is given, no other home advantage fits as well.
 
-Only tested, mostly against a slow model that solves the textbook's equations:
-
-- Whether the schedule reveals a home advantage.
-- That a table has each team once, and that results and opposition are the averages described above.
-- Which games would change a leader, and who would lead instead.
-- That a match is suggested whenever there's one to play, and that it's the best.
-- Reading the scores, matching the spellings of a name, rounding, and the report's wording.
+The tests compare the whole report, apart from its padding, with that of a slow model that solves
+the textbook's equations and deletes each game in turn. They use generated leagues of up to 7 teams
+and 14 games, in mixed spellings. Mistakes in the scores and the padding are tested on examples. The
+scripts in test/ run the built program on the example above, on large leagues, and for exit codes 0
+to 3.
