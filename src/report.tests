@@ -138,3 +138,11 @@ test "sparse leagues are reported as the model reports them" (seed: u32) {
 
   expect_matches_model(draws)
 }
+
+test "teams that differ only by a flag don't link their opponents" {
+  england = "\u{1f3f4}\u{e0067}\u{e0062}\u{e0065}\u{e006e}\u{e0067}\u{e007f}"
+  scotland = "\u{1f3f4}\u{e0067}\u{e0062}\u{e0073}\u{e0063}\u{e0074}\u{e007f}"
+  printed = text(results_in("Lions {england},3,Ash,0; Lions {scotland},0,Elm,5"), :rounded)
+  expect printed.lines()[0] == "4 teams, 2 games, in 2 groups."
+  expect has_line("{england},3,{scotland},0", "2 teams, 1 game.")
+}
