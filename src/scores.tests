@@ -90,3 +90,35 @@ test "damaged input is read or refused, with no panic or hang" (position: u16, n
     () => mistake(input.utf8_lossy()),
   )
 }
+
+// A reader can tell any two of these apart, though many share most of their code points.
+const badges: List<Text> = [
+  "e",
+  "é",
+  "2",
+  "²",
+  "2\u{fe0f}\u{20e3}",
+  "か",
+  "が",
+  "👍",
+  "👍🏽",
+  "👩",
+  "👩\u{200d}🚒",
+  "🇫🇷",
+  "🇮🇪",
+  "🏴",
+  "🏴\u{200d}☠\u{fe0f}",
+  "🏴\u{e0067}\u{e0062}\u{e0065}\u{e006e}\u{e0067}\u{e007f}",  // England
+  "🏴\u{e0067}\u{e0062}\u{e0073}\u{e0063}\u{e0074}\u{e007f}",  // Scotland
+  "🏴\u{e0067}\u{e0062}\u{e0077}\u{e006c}\u{e0073}\u{e007f}",  // Wales
+]
+
+test "two names are one team just if they look the same" {
+  unseen = each("", "\u{ad}", "\u{200b}", "\u{200d}", "\u{fe0f}", "\u{feff}", "\u{e0067}")
+  for a in badges {
+    for b in badges {
+      expect (team_key("Lions {a}") == team_key("Li{unseen}ons {unseen}{b}")) == (a == b)
+      expect (team_key("{a}{a} FC") == team_key("{a}{b} {unseen}FC")) == (a == b)
+    }
+  }
+}
