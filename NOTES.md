@@ -27,7 +27,8 @@ SPEC.md is a short brief, so these were decided here.
 
 ## Other rules
 - Names that differ only in case, spacing, invisible characters or how an accent was typed are one
-  team. It's shown by its commonest spelling, or the first in byte order if they tie.
+  team. It's shown by its commonest spelling, or the first in byte order if they tie. Different
+  flags, such as England's and Scotland's, make different names.
 - A score is a whole number from 0 to 2^63 - 1. A game with a blank score is a mistake, and isn't
   taken for a fixture. So is a team that plays itself, or a name with a control character.
 - A tab or a line break in a name counts as a space. A text direction mark, such as U+200E, counts

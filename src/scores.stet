@@ -24,11 +24,18 @@ pub data InvalidLine { line: Int, message: Text }
 
 const headings: List<Text> = ["home", "home score", "away", "away score", "venue"]
 
+// A region's flag, such as Scotland's, is a black flag followed by tags that spell the region. Tags
+// are invisible anywhere else, but there they decide which flag is seen.
+const black_flag = '\u{1f3f4}'
+
+fn is_tag(character: Char) -> Bool { character is '\u{e0020}'..='\u{e007e}' }
+
 // Two spellings name the same team if they have the same key. Names are also listed in its order.
 pub fn team_key(name: Str) -> Text {
-  var visible = ""
+  var visible = "", is_in_flag = false
   for character in name.chars {
-    if not unicode.is_default_ignorable(character) { visible.push_char(character) }
+    is_in_flag = character == black_flag or (is_in_flag and is_tag(character))
+    if is_in_flag or not unicode.is_default_ignorable(character) { visible.push_char(character) }
   }
 
   unicode.name_key(unicode.words(visible).join(" "))
