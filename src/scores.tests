@@ -122,3 +122,10 @@ test "two names are one team just if they look the same" {
     }
   }
 }
+
+test "ditto marks are refused, and don't swallow the games between them" {
+  expect mistake("Ash,1,Elm,0\n\",2,Oak,0\n\",3,Yew,1")
+    == "2: a quote runs on into another game's line"
+  expect mistake("Ash,1,Elm,0\nOak,2,\",0\nFir,1,Ash,1\nYew,3,\",1")
+    == "2: a quote runs on into another game's line"
+}
