@@ -129,3 +129,32 @@ test "ditto marks are refused, and don't swallow the games between them" {
   expect mistake("Ash,1,Elm,0\nOak,2,\",0\nFir,1,Ash,1\nYew,3,\",1")
     == "2: a quote runs on into another game's line"
 }
+
+// Ways to type a name, with its quotes right or wrong.
+table Quoting | typed: Str {
+  bare        | "Ash"
+  quoted      | "\"Ash, Old\""
+  unclosed    | "\"Ash, Old"
+  unopened    | "Ash, Old\""
+  ditto       | "\""
+  spaced      | " \" "
+}
+
+test "whatever the quotes, each line's game is read or the scores are refused" {
+  line_end = each("\n", "\r\n", "\r")
+  var lines = List<Text>()
+  for home in Quoting.all {
+    for away in Quoting.all {
+      lines.push("{home.typed},1,{away.typed.replace("Ash", "Elm")},0")
+    }
+  }
+
+  for first in lines {
+    for last in lines {
+      for between in ["", "Oak,2,Yew,2,neutral{line_end}"] {
+        results = parse("{first}{line_end}{between}{last}") catch _ { continue }
+        expect results.size == if between.is_empty() { 2 } else { 3 }
+      }
+    }
+  }
+}
