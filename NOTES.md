@@ -33,6 +33,8 @@ SPEC.md is a short brief, so these were decided here.
   taken for a fixture. So is a team that plays itself, or a name with a control character.
 - A tab or a line break in a name counts as a space. A text direction mark, such as U+200E, counts
   as a control character, although it's invisible.
+- A quoted cell with a line break and two or more commas is a mistake, since it's likely to be
+  games that were caught between two stray quotes, such as ditto marks.
 - The first mistake stops the run, with its line number and no table.
 - Blank rows and headings are skipped wherever they are. No games at all isn't a mistake.
 - Two identical lines are two games. If removing one would change a leader, it's listed once, as

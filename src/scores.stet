@@ -12,6 +12,7 @@ pub Result is Ordered
 
 pub table Problem  | message: Str {
   wrong_cell_count | "expected home team, home score, away team, away score"
+  runaway_quote    | "a quote runs on into another game's line"
   blank_name       | "a team's name is blank"
   unsafe_name      | "a team's name has a control character"
   plays_itself     | "a team can't play itself"
@@ -80,6 +81,18 @@ fn is_heading(cells: [Text]) -> Bool {
   cells.size is 4 | 5 and cells.map(cell => team_key(cell)) == headings[..cells.size]
 }
 
+// Two stray quotes, such as ditto marks, make one cell of all that's between them. Two games' lines
+// have six commas or more, and a row has at most four between its cells, so the rest are inside.
+fn joins_games(cell: Str) -> Bool { (cell.has('\n') or cell.has('\r')) and cell.count(",") >= 2 }
+
+// Returns none for a blank row or a heading.
+fn parse_row(row: [Text]) -> Result? {
+  if row.any(cell => joins_games(cell)) { fail Problem.runaway_quote }
+  cells = row.map(cell => copy unicode.trim(cell))
+  if cells.all(cell => cell.is_empty()) or is_heading(cells) { return none }
+  parse_result(cells)
+}
+
 // Fails at the first mistake, since ratings that left out a game would look just as convincing.
 pub fn parse(text: Str) -> List<Result> {
   strict = csv.repair(text, ',', csv.Leniency { trim_around_quotes: true, allow_lone_cr: true })
@@ -87,11 +100,11 @@ pub fn parse(text: Str) -> List<Result> {
   while (reader.next() catch e {
     fail InvalidLine { line: e.line, message: "{e.kind.message()}" }
   }) {
-    cells = reader.row.map(cell => copy unicode.trim(cell))
-    if cells.all(cell => cell.is_empty()) or is_heading(cells) { continue }
-    results.push(parse_result(cells) catch problem {
+    game = parse_row(reader.row) catch problem {
       fail InvalidLine { line: reader.line, message: problem.message }
-    })
+    }
+
+    if game is some(played) { results.push(played) }
   }
 
   results

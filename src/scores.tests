@@ -130,6 +130,11 @@ test "ditto marks are refused, and don't swallow the games between them" {
     == "2: a quote runs on into another game's line"
 }
 
+test "a name may have a comma and a line break, or many commas" {
+  expect parse("\"Elm,\nOld\",1,\"Ash, Oak, Yew, Fir\",0")
+    == [game("Elm, Old", 1, "Ash, Oak, Yew, Fir", 0)]
+}
+
 // Ways to type a name, with its quotes right or wrong.
 table Quoting | typed: Str {
   bare        | "Ash"
