@@ -163,3 +163,10 @@ test "whatever the quotes, each line's game is read or the scores are refused" {
     }
   }
 }
+
+test "a second export's heading is skipped, and its games are read" {
+  expected = [game("Ash", 3, "Elm", 1), game("Elm", 0, "Oak", 0)]
+  start = "\u{feff}\"home\",\"home score\",\"away\",\"away score\"\r\n"
+  expect parse("{start}\"Ash\",3,\"Elm\",1\r\n{start}\"Elm\",0,\"Oak\",0\r\n") == expected
+  expect parse("Ash,3,Elm,1\nhome,home score,away,away score\rElm,0,Oak,0\r") == expected
+}
