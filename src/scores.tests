@@ -170,3 +170,45 @@ test "a second export's heading is skipped, and its games are read" {
   expect parse("{start}\"Ash\",3,\"Elm\",1\r\n{start}\"Elm\",0,\"Oak\",0\r\n") == expected
   expect parse("Ash,3,Elm,1\nhome,home score,away,away score\rElm,0,Oak,0\r") == expected
 }
+
+table LineEnd | typed: Str {
+  lf          | "\n"
+  cr_lf       | "\r\n"
+  cr          | "\r"
+}
+
+table Opening | typed: Str {
+  game        | ""
+  empty_line  | " "
+  empty_cells | ",,,"
+}
+
+// The ways that programs differ when they save the same scores.
+data Export {
+  draws: samples.Draws,
+  has_mark: Bool,
+  opening: Opening,
+  has_heading: Bool,
+  is_quoted: Bool,
+  line_end: LineEnd,
+}
+
+type Exports = List<Export> where it.size <= 4
+
+fn Export.saved(self) -> Text {
+  var rows = results_of(@draws).map(played => {
+    venue = if played.is_neutral { "neutral" } else { "" }
+    "{played.home},{played.home_score},{played.away},{played.away_score},{venue}"
+  })
+
+  if @has_heading { rows.insert(0, "Home,Home score,Away,Away score,Venue") }
+  if @is_quoted { rows = rows.map(row => "\"{row.replace(",", "\",\"")}\"") }
+  if @opening != :game { rows.insert(0, @opening.typed) }
+  mark = if @has_mark { "\u{feff}" } else { "" }
+  mark + rows.map(row => row + @line_end.typed).join("")
+}
+
+test "files that are joined are read as all of their games" (exports: Exports) {
+  expect parse(exports.map(export => export.saved()).join(""))
+    == exports.flat_map(export => results_of(export.draws))
+}
