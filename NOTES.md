@@ -31,12 +31,14 @@ SPEC.md is a short brief, so these were decided here.
   flags, such as England's and Scotland's, make different names.
 - A score is a whole number from 0 to 2^63 - 1. A game with a blank score is a mistake, and isn't
   taken for a fixture. So is a team that plays itself, or a name with a control character.
-- A tab or a line break in a name counts as a space. A text direction mark, such as U+200E, counts
-  as a control character, although it's invisible.
+- A tab in a name counts as a space, and so does a line break in a quoted name. A text direction
+  mark, such as U+200E, counts as a control character, although it's invisible.
 - A quoted cell with a line break and two or more commas is a mistake, since it's likely to be
   games that were caught between two stray quotes, such as ditto marks.
 - The first mistake stops the run, with its line number and no table.
 - Blank rows and headings are skipped wherever they are. No games at all isn't a mistake.
+- Files may be joined. Byte-order marks are ignored wherever they are, and any line may end in LF,
+  CR LF or CR.
 - Two identical lines are two games. If removing one would change a leader, it's listed once, as
   "any one of 2".
 - The home advantage may be negative. If the schedule can't reveal one, margins are taken as they are.

@@ -83,7 +83,7 @@ fn is_heading(cells: [Text]) -> Bool {
 
 // Two stray quotes, such as ditto marks, make one cell of all that's between them. Two games' lines
 // have six commas or more, and a row has at most four between its cells, so the rest are inside.
-fn joins_games(cell: Str) -> Bool { (cell.has('\n') or cell.has('\r')) and cell.count(",") >= 2 }
+fn joins_games(cell: Str) -> Bool { cell.has('\n') and cell.count(",") >= 2 }
 
 // Returns none for a blank row or a heading.
 fn parse_row(row: [Text]) -> Result? {
@@ -93,9 +93,14 @@ fn parse_row(row: [Text]) -> Result? {
   parse_result(cells)
 }
 
+// The scores may be several files joined together, each with its own byte-order mark and line ends.
+fn with_plain_lines(text: Str) -> Text {
+  text.replace("\u{feff}", "").replace("\r\n", "\n").replace("\r", "\n")
+}
+
 // Fails at the first mistake, since ratings that left out a game would look just as convincing.
 pub fn parse(text: Str) -> List<Result> {
-  strict = csv.repair(text, ',', csv.Leniency { trim_around_quotes: true, allow_lone_cr: true })
+  strict = csv.repair(with_plain_lines(text), ',', csv.Leniency { trim_around_quotes: true })
   var reader = csv.reader(strict, ','), results = List<Result>()
   while (reader.next() catch e {
     fail InvalidLine { line: e.line, message: "{e.kind.message()}" }

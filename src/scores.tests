@@ -36,6 +36,11 @@ test "a row may end in any of the usual ways" {
     == [game("Ash", 3, "Elm", 1), game("Elm", 0, "Oak", 0)]
 }
 
+test "each kind of line end counts as one line" {
+  expect mistake("Ash,1,Elm,0\nAsh,1,Elm,0\rAsh,1,Elm,0\r\nx")
+    == "4: {Problem.wrong_cell_count.message}"
+}
+
 test "spacing doesn't make another team, even around an invisible character" {
   expect team_key("Old \u{200b} Elm") == team_key("Old Elm")
   expect team_key("OldElm") != team_key("Old Elm")
