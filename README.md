@@ -74,29 +74,31 @@ as a return match. One loop is enough, so early in a season the figure can be fa
 
 ## What's proved, checked and tested
 
-Proved, for any results once they've been read, whenever a report is printed. Each item also says
-where its proof stops.
+The proofs begin once the scores have been read, and hold whenever a report is printed. Reading the
+scores is only tested, and so is deciding which spellings are one team. So is every printed line
+outside the tables, including the home advantage, the games listed and the best match.
+
+Proved:
 
 - **Groups.** A chain of games links every two teams in a group. No team is listed twice, in one
   group or in two, under any spelling. The groups hold every game exactly as often as it was
-  entered, with its teams, scores and venue. Which spellings count as one team, and which of them is
-  shown, is only tested.
+  entered, with its teams, scores and venue. Which spelling is shown is only tested.
 - **Tables.** A group's table has each of its teams once, in order of rank. A rank is one more than
   the number of teams in the group whose exact rating is higher. Results and opposition are the
   averages described above, and add up to the rating.
-- **Printing.** The report has one table for each group, made of that group's rows, with each rank,
-  name and figure in the cell under its own heading. Putting a figure in lowest terms keeps its
-  value, and rounding finds the nearest hundredth. Writing a figure's digits, padding the cells, the
-  groups' titles and numbers, and every line outside the tables are only tested.
+- **Printing.** The report has a section for each group. The cells made for a table have each rank,
+  name and figure under its own heading. Putting a figure in lowest terms keeps its value, and
+  rounding finds the nearest hundredth. Writing a figure's sign and digits, turning the cells into
+  lines of text, and the groups' titles are only tested.
 - **Order.** Reordering the results doesn't change the report.
 - **Games that would change a leader.** The present leaders are just the teams that the tables rank
   first. The search of a group tries every one of its games. Given the ratings without a game, and
   the parts that a group would be in, a change is found just if the leaders differ. Working out
   those ratings and parts is only tested, and so is gathering the changes of all the groups and
   naming the new leaders. So the list as a whole is tested, and not proved.
-- **The best match.** With one group, it's between two different teams that haven't met, and there's
-  none just if every two have met. With several, it's between a team from each of the two largest.
-  That it's the best such pair is only tested.
+- **The best match.** With one group, the match found is between two different teams that haven't
+  met, and there's none just if every two have met. With several, it's between a team from each of
+  the two largest. That it's the best such pair is only tested.
 
 Checked on every run, which stops with no table if the check fails. It's proved that an answer which
 passes the check has these properties. That the solver's answer always passes is only tested.
@@ -107,6 +109,6 @@ passes the check has these properties. That the solver's answer always passes is
 
 The tests compare the whole report, apart from its padding, with that of a slow model that solves
 the textbook's equations and deletes each game in turn. They use generated leagues of up to 7 teams
-and 14 games, in mixed spellings. Mistakes in the scores and the padding are tested on examples. The
-scripts in test/ run the built program on the example above, on large leagues, and for exit codes 0
-to 3.
+and 14 games, in mixed spellings. Other tests try names that look alike, stray quotes and joined
+files. The remaining mistakes in the scores, and the padding, are tested on examples. The scripts in
+test/ run the built program on the example above, on large leagues, and for exit codes 0 to 3.
