@@ -12,6 +12,11 @@ SPEC.md is a short brief, so these were decided here.
 - **What does "best connect" mean?** With several groups, it's the match that lets the most pairs
   of teams be compared. With one, it's the match between the two most weakly linked teams that
   haven't met. The scores play no part in it.
+- **Should names that nearly match be one team?** `St Mary's` and `St Mary’s`, with a phone's curly
+  apostrophe, are two teams, with no warning. So are `IŞIK` and `Işık`, since case follows Unicode's
+  default rules and not Turkish ones. Merging them could also merge teams that really differ.
+- **Should a name with a text direction mark be accepted?** It's refused, with its line number,
+  although the mark is invisible and can come with a pasted name. It could be ignored instead.
 
 ## Rules that must always hold
 1. Teams with no chain of games between them are never ranked against each other.
@@ -44,6 +49,8 @@ SPEC.md is a short brief, so these were decided here.
 - The home advantage may be negative. If the schedule can't reveal one, margins are taken as they are.
 - Groups are listed from the largest down, and then by name, and never by strength. Tied teams and
   listed games are in order of names. After a tie, ranks are skipped, as in 1, 1, 3.
+- Names are ordered by their characters' codes, ignoring case, so `Team 10` comes before `Team 2`,
+  and `Zed` before `Éclair`.
 - Rounding takes a half away from zero. If it makes two ratings with different ranks look the same,
   the report says so.
 - Two teams have met if they've played at any venue. The suggested match doesn't say who should host.
