@@ -128,6 +128,10 @@ test "two names are one team just if they look the same" {
   }
 }
 
+test "a team can't play itself under another apostrophe" {
+  expect mistake("Ash,1,Elm,0\nSt Mary's,1,St Mary’s,0\n") == "2: {Problem.plays_itself.message}"
+}
+
 test "ditto marks are refused, and don't swallow the games between them" {
   expect mistake("Ash,1,Elm,0\n\",2,Oak,0\n\",3,Yew,1")
     == "2: a quote runs on into another game's line"
