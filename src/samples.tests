@@ -35,19 +35,22 @@ pub fn results_in(text: Str) -> List<Result> {
 pub fn groups_in(text: Str) -> List<Group> { groups.split(results_in(text)) }
 
 // Ways to type the start of a team's name, and how each is read.
-pub table Spelling | typed: Str     | spelled: Str {
-  usual            | "Café"         | "Café"
-  spaced           | " Café \u{a0}" | "Café"
-  upper            | "CAFÉ"         | "CAFÉ"
-  lower            | "café"         | "café"
-  loose_accent     | "Cafe\u{301}"  | "Cafe\u{301}"
-  invisible        | "Ca\u{200b}fé" | "Ca\u{200b}fé"
+pub table Spelling | typed: Str       | spelled: Str {
+  usual            | "Café's"         | "Café's"
+  spaced           | " Café's \u{a0}" | "Café's"
+  upper            | "CAFÉ'S"         | "CAFÉ'S"
+  lower            | "café's"         | "café's"
+  loose_accent     | "Cafe\u{301}'s"  | "Cafe\u{301}'s"
+  invisible        | "Ca\u{200b}fé's" | "Ca\u{200b}fé's"
+  left_quote       | "Café\u{2018}s"  | "Café\u{2018}s"
+  right_quote      | "Café\u{2019}s"  | "Café\u{2019}s"
+  modifier_letter  | "Café\u{2bc}s"   | "Café\u{2bc}s"
 }
 
 pub data TypedDraw { draw: Draw, home: Spelling, away: Spelling }
 pub type TypedDraws = List<TypedDraw> where it.size <= 14
 
-// Writes the scores as an organizer might, with team T3 as "Café 3" in any of its spellings.
+// Writes the scores as an organizer might, with team T3 as "Café's 3" in any of its spellings.
 pub fn csv_of(draws: [TypedDraw]) -> Text {
   var csv = ""
   for typed in draws.filter(typed => typed.draw.home != typed.draw.away) {

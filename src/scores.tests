@@ -132,6 +132,25 @@ test "a team can't play itself under another apostrophe" {
   expect mistake("Ash,1,Elm,0\nSt Mary's,1,St Mary’s,0\n") == "2: {Problem.plays_itself.message}"
 }
 
+const apostrophes: List<Text> = ["'", "\u{2018}", "\u{2019}", "\u{2bc}"]
+
+// The key decides both which names are one team and how they're ordered.
+test "of all characters, just the four apostrophes have the straight one's key" {
+  set_time_limit(120s)
+  var alike = List<Text>()
+  for code in 0..=0x10ffff {
+    character = Char.of(u32(code)) else continue
+    if team_key("{character}") == "'" { alike.push("{character}") }
+  }
+
+  expect alike == apostrophes.sorted()
+}
+
+// Unicode folds the case of this one letter to U+02BC and an n.
+test "the letter U+0149 isn't taken for an apostrophe and an n" {
+  for apostrophe in apostrophes { expect team_key("\u{149}") != team_key("{apostrophe}n") }
+}
+
 test "ditto marks are refused, and don't swallow the games between them" {
   expect mistake("Ash,1,Elm,0\n\",2,Oak,0\n\",3,Yew,1")
     == "2: a quote runs on into another game's line"
