@@ -12,9 +12,6 @@ SPEC.md is a short brief, so these were decided here.
 - **What does "best connect" mean?** With several groups, it's the match that lets the most pairs
   of teams be compared. With one, it's the match between the two most weakly linked teams that
   haven't met. The scores play no part in it.
-- **Should names that nearly match be one team?** `St Mary's` and `St Mary’s`, with a phone's curly
-  apostrophe, are two teams, with no warning. So are `IŞIK` and `Işık`, since case follows Unicode's
-  default rules and not Turkish ones. Merging them could also merge teams that really differ.
 - **Should a name with a text direction mark be accepted?** It's refused, with its line number,
   although the mark is invisible and can come with a pasted name. It could be ignored instead.
 
@@ -29,13 +26,15 @@ SPEC.md is a short brief, so these were decided here.
 6. A game is listed as changing the leader if, and only if, deleting it really does.
 7. The suggested match has never been played, and it joins two groups if there's more than one.
    One is suggested unless every two teams have met.
+8. Which of the four apostrophes was typed never changes a rating, a rank, a group or an order. It
+   changes only how the name is shown.
 
 ## Other rules
-- Names that differ only in case, spacing, invisible characters or how an accent was typed are one
-  team. It's shown by its commonest spelling, or the first in byte order if they tie. Different
-  flags, such as England's and Scotland's, make different names.
+- Different flags, such as England's and Scotland's, make different names. The single letter `ŉ`
+  (U+0149) is different from any apostrophe followed by `n`.
 - A score is a whole number from 0 to 2^63 - 1. A game with a blank score is a mistake, and isn't
-  taken for a fixture. So is a team that plays itself, or a name with a control character.
+  taken for a fixture. So is a team that plays itself, under any spelling, or a name with a control
+  character.
 - A tab in a name counts as a space, and so does a line break in a quoted name. A text direction
   mark, such as U+200E, counts as a control character, although it's invisible.
 - A quoted cell with a line break and two or more commas is a mistake, since it's likely to be
@@ -50,7 +49,7 @@ SPEC.md is a short brief, so these were decided here.
 - Groups are listed from the largest down, and then by name, and never by strength. Tied teams and
   listed games are in order of names. After a tie, ranks are skipped, as in 1, 1, 3.
 - Names are ordered by their characters' codes, ignoring case, so `Team 10` comes before `Team 2`,
-  and `Zed` before `Éclair`.
+  and `Zed` before `Éclair`. Each apostrophe counts as U+0027, so `O’Neil` comes before `Oak`.
 - Rounding takes a half away from zero. If it makes two ratings with different ranks look the same,
   the report says so.
 - Two teams have met if they've played at any venue. The suggested match doesn't say who should host.

@@ -59,6 +59,20 @@ It exits with 1 for a mistake in the scores, 2 for a wrong option or a file that
 four cores, 200 teams with 3,000 games take about a second, and 600 teams with 4,000 games take
 about half a minute.
 
+## Which names are one team
+
+These differences are ignored, both in telling teams apart and in putting them in order:
+
+- Case, by Unicode's default rules.
+- Spaces around a name, and the kind or number of spaces between two words.
+- Invisible characters, such as a soft hyphen.
+- Whether an accented letter was typed as one character or two.
+- Which apostrophe was typed: `'`, `‘`, `’` or `ʼ` (U+0027, U+2018, U+2019 or U+02BC).
+
+Any other difference makes another team, with no warning. So `St Mary’s` is `St Mary's`, but
+`St Marys` isn't, and `IŞIK` isn't `Işık`. A team is shown by its commonest spelling as it was
+typed, or the first in byte order if they tie.
+
 ## Reading the table
 
 A game's margin is predicted as the home team's rating, minus the away team's, plus the home
@@ -109,6 +123,7 @@ passes the check has these properties. That the solver's answer always passes is
 
 The tests compare the whole report, apart from its padding, with that of a slow model that solves
 the textbook's equations and deletes each game in turn. They use generated leagues of up to 7 teams
-and 14 games, in mixed spellings. Other tests try names that look alike, stray quotes and joined
-files. The remaining mistakes in the scores, and the padding, are tested on examples. The scripts in
-test/ run the built program on the example above, on large leagues, and for exit codes 0 to 3.
+and 14 games, in mixed spellings, with all four apostrophes. Other tests try names that look alike,
+stray quotes and joined files. The remaining mistakes in the scores, and the padding, are tested on
+examples. The scripts in test/ run the built program on the example above, on large leagues, and for
+exit codes 0 to 3.

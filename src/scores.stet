@@ -31,12 +31,18 @@ const black_flag = '\u{1f3f4}'
 
 fn is_tag(character: Char) -> Bool { character is '\u{e0020}'..='\u{e007e}' }
 
+fn is_apostrophe(character: Char) -> Bool {
+  character is '\'' | '\u{2018}' | '\u{2019}' | '\u{2bc}'
+}
+
 // Two spellings name the same team if they have the same key. Names are also listed in its order.
 pub fn team_key(name: Str) -> Text {
   var visible = "", is_in_flag = false
   for character in name.chars {
     is_in_flag = character == black_flag or (is_in_flag and is_tag(character))
-    if is_in_flag or not unicode.is_default_ignorable(character) { visible.push_char(character) }
+    if is_in_flag or not unicode.is_default_ignorable(character) {
+      visible.push_char(if is_apostrophe(character) { '\'' } else { character })
+    }
   }
 
   unicode.name_key(unicode.words(visible).join(" "))
