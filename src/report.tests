@@ -210,3 +210,24 @@ test "a missing apostrophe or a Turkish capital still makes another team" {
 
     """
 }
+
+test "pasted scores are reported without their direction marks" {
+  games = "\u{200f}home,home score,away,away score\nAsh\u{200e},1,Elm,\u{202d}0\u{202c}\n\u{200e}\n"
+    + "\u{2068}\"Oak, Old\"\u{2069},2,\u{202a}Ash\u{202c},2,neutral\u{200f}\n"
+    + "E\u{61c}lm,0,\"\u{202e}Oak, Old\",3\n"
+  expect text(results_in(games), :rounded) == """
+    3 teams, 3 games.
+    Home advantage: -1.00 a game, which is taken out of the results.
+
+    Rank  Team      Games  Rating  = Results  + Opposition
+      =1  Ash           2   +0.67      +1.00         -0.33
+      =1  Oak, Old      2   +0.67      +1.00         -0.33
+       3  Elm           2   -1.33      -2.00         +0.67
+
+    Removing any one of these games would change the leader:
+      Oak, Old 2, Ash 2 (neutral)  Oak, Old would lead
+
+    There's no unplayed match to suggest, since every two teams have met.
+
+    """
+}

@@ -46,9 +46,19 @@ test "spacing doesn't make another team, even around an invisible character" {
   expect team_key("OldElm") != team_key("Old Elm")
 }
 
-test "a line break or a tab in a name is a space, and a direction mark is refused" {
+test "a line break or a tab in a name is a space" {
   expect parse("\"Old{each("\n", "\t")}Elm\",1,Ash,0") == [game("Old Elm", 1, "Ash", 0)]
-  expect mistake("Ash{each("\u{200e}", "\u{202e}")},1,Elm,0") == "1: {Problem.unsafe_name.message}"
+}
+
+test "a direction mark beside a name or a score is ignored" {
+  mark = each("\u{200e}", "\u{202e}")
+  expect parse("Ash{mark},1,Elm,0") == [game("Ash", 1, "Elm", 0)]
+  expect parse("Ash,1{mark},Elm,0") == [game("Ash", 1, "Elm", 0)]
+}
+
+test "direction marks don't hide a blank name or another control character" {
+  expect mistake("Ash,1,Elm,0\n\u{200e}\u{200f},1,Elm,0\n") == "2: {Problem.blank_name.message}"
+  expect mistake("Ash\u{200e},1,Elm,0\nOak\u{1b},1,Elm,0\n") == "2: {Problem.unsafe_name.message}"
 }
 
 test "names the line of the first mistake" {
