@@ -1,3 +1,4 @@
+import random
 import tasks
 import ./samples { TypedDraws, csv_of, results_of, shown_name }
 
@@ -249,4 +250,64 @@ fn Export.saved(self) -> Text {
 test "files that are joined are read as all of their games" (exports: Exports) {
   expect parse(exports.map(export => export.saved()).join(""))
     == exports.flat_map(export => results_of(export.draws))
+}
+
+const direction_marks = "\u{61c}\u{200e}\u{200f}\u{202a}\u{202b}\u{202c}\u{202d}\u{202e}"
+  + "\u{2066}\u{2067}\u{2068}\u{2069}"
+
+type Reading = read(List<Result>) | refused(InvalidLine)
+
+fn reading_of(text: Str) -> Reading {
+  results = parse(text) catch e { return :refused(e) }
+  :read(results)
+}
+
+test "no direction mark, in any place, changes the games or the mistake that's found" {
+  text = each(
+    "\u{feff}Home,Home score,Away,Away score\n,,,\n\n \"Elm, \"\"Old\"\"\" ,10,Ash,0,neutral\r",
+    "Cafe\u{301}  FC,1,🏴\u{e0067}\u{e0062}\u{e0073}\u{e0063}\u{e0074}\u{e007f},0,",
+    "Ash,1,Elm,0\r\n\r\nAsh,1,ASH,0",
+    "Ash,1,,0",
+    "Ash,,Elm,0",
+    "Ash\u{1b},1,Elm,0",
+    "\",2,Oak,0\n\",3,Yew,1",
+    "",
+  )
+
+  for mark in direction_marks.chars {
+    for at in 0..=text.size {
+      before = text.slice(0, at) else continue  // It's none in the middle of a character.
+      expect reading_of("{before}{mark}{text[at..]}") == reading_of(text)
+    }
+  }
+}
+
+test "scores that are strewn with direction marks are read as they were meant" (
+  export: Export,
+  seed: u32,
+) {
+  marks = direction_marks.char_list()
+  var generator = random.new(seed), marked = ""
+  for character in export.saved().chars {
+    while generator.below(3) == 0 { marked.push_char(marks[generator.below(marks.size)]) }
+    marked.push_char(character)
+  }
+
+  expect parse(marked) == results_of(export.draws)
+}
+
+test "any other control character in a name is refused, and any other unseen one is kept" {
+  for code in 0..=0x10ffff {
+    character = Char.of(u32(code)) else continue
+    is_control = unicode.category(character).label == "Cc"
+    if not is_control and not unicode.is_default_ignorable(character) { continue }
+    if character.is_space() or "\u{feff}{direction_marks}".contains("{character}") { continue }
+
+    name = "A{character}sh"
+    if is_control {
+      expect mistake("{name},1,Elm,0") == "1: {Problem.unsafe_name.message}"
+    } else {
+      expect parse("{name},1,Elm,0") == [game(name, 1, "Elm", 0)]
+    }
+  }
 }
