@@ -12,8 +12,6 @@ SPEC.md is a short brief, so these were decided here.
 - **What does "best connect" mean?** With several groups, it's the match that lets the most pairs
   of teams be compared. With one, it's the match between the two most weakly linked teams that
   haven't met. The scores play no part in it.
-- **Should a name with a text direction mark be accepted?** It's refused, with its line number,
-  although the mark is invisible and can come with a pasted name. It could be ignored instead.
 
 ## Rules that must always hold
 1. Teams with no chain of games between them are never ranked against each other.
@@ -28,6 +26,7 @@ SPEC.md is a short brief, so these were decided here.
    One is suggested unless every two teams have met.
 8. Which of the four apostrophes was typed never changes a rating, a rank, a group or an order. It
    changes only how the name is shown.
+9. Adding or removing text direction marks never changes the report.
 
 ## Other rules
 - Different flags, such as England's and Scotland's, make different names. The single letter `ŉ`
@@ -35,8 +34,8 @@ SPEC.md is a short brief, so these were decided here.
 - A score is a whole number from 0 to 2^63 - 1. A game with a blank score is a mistake, and isn't
   taken for a fixture. So is a team that plays itself, under any spelling, or a name with a control
   character.
-- A tab in a name counts as a space, and so does a line break in a quoted name. A text direction
-  mark, such as U+200E, counts as a control character, although it's invisible.
+- A tab in a name counts as a space, and so does a line break in a quoted name.
+- Text direction marks make no separate spelling, and a name with nothing else is blank.
 - A quoted cell with a line break and two or more commas is a mistake, since it's likely to be
   games that were caught between two stray quotes, such as ditto marks.
 - The first mistake stops the run, with its line number and no table.

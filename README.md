@@ -73,6 +73,9 @@ Any other difference makes another team, with no warning. So `St Mary’s` is `S
 `St Marys` isn't, and `IŞIK` isn't `Işık`. A team is shown by its commonest spelling as it was
 typed, or the first in byte order if they tie.
 
+Text direction marks, which can come with pasted text, are ignored wherever they are in the scores,
+and are never printed. They are U+061C, U+200E, U+200F, U+202A to U+202E, and U+2066 to U+2069.
+
 ## Reading the table
 
 A game's margin is predicted as the home team's rating, minus the away team's, plus the home
@@ -124,6 +127,6 @@ passes the check has these properties. That the solver's answer always passes is
 The tests compare the whole report, apart from its padding, with that of a slow model that solves
 the textbook's equations and deletes each game in turn. They use generated leagues of up to 7 teams
 and 14 games, in mixed spellings, with all four apostrophes. Other tests try names that look alike,
-stray quotes and joined files. The remaining mistakes in the scores, and the padding, are tested on
-examples. The scripts in test/ run the built program on the example above, on large leagues, and for
-exit codes 0 to 3.
+direction marks, stray quotes and joined files. The remaining mistakes in the scores, and the
+padding, are tested on examples. The scripts in test/ run the built program on the example above, on
+large leagues, and for exit codes 0 to 3.

@@ -99,9 +99,21 @@ fn parse_row(row: [Text]) -> Result? {
   parse_result(cells)
 }
 
-// The scores may be several files joined together, each with its own byte-order mark and line ends.
+const byte_order_mark = '\u{feff}'
+
+fn is_direction_mark(character: Char) -> Bool {
+  character is '\u{61c}' | '\u{200e}' | '\u{200f}' | '\u{202a}'..='\u{202e}'
+    | '\u{2066}'..='\u{2069}'
+}
+
+// The scores may be several files joined together, each with its own byte-order mark and line ends,
+// and pasted text can bring direction marks. The marks go first, as one may be inside a CR LF.
 fn with_plain_lines(text: Str) -> Text {
-  text.replace("\u{feff}", "").replace("\r\n", "\n").replace("\r", "\n")
+  unmarked = unicode.split_where(
+    text,
+    character => character == byte_order_mark or is_direction_mark(character),
+  )
+  unmarked.join("").replace("\r\n", "\n").replace("\r", "\n")
 }
 
 // Fails at the first mistake, since ratings that left out a game would look just as convincing.
