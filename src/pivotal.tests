@@ -89,3 +89,10 @@ test "agrees with the model on every small league" {
     }
   }
 }
+
+// Each group has a return match, so either one reveals a home advantage without the other.
+test "agrees with the model when two groups both have a say in the home advantage" {
+  first = "A,{each(0..4)},B,0; B,0,A,{each(0..4)}"
+  second = "C,{each(0..4)},D,1; D,1,C,0; {each("", "C,0,D,0")}"
+  expect_matches_model(results_in("{first}; {second}"))
+}

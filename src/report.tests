@@ -231,3 +231,29 @@ test "pasted scores are reported without their direction marks" {
 
     """
 }
+
+test "the other groups still count toward the home advantage once a game is removed" {
+  games = "Oak,0,Hazel,2; Oak,2,Hazel,1; Oak,1,Hazel,1; Hazel,0,Oak,2; Elm,0,Cedar,0; Elm,1,Cedar,0"
+  expect text(results_in(games), :rounded) == """
+    4 teams, 6 games, in 2 groups.
+    No chain of games links the groups, so teams in different groups can't be compared.
+    Home advantage: -1.17 a game, which is taken out of the results.
+
+    Group 1: 2 teams, 2 games
+    Rank  Team   Games  Rating  = Results  + Opposition
+       1  Elm        2   +0.83      +1.67         -0.83
+       2  Cedar      2   -0.83      -1.67         +0.83
+
+    Group 2: 2 teams, 4 games
+    Rank  Team   Games  Rating  = Results  + Opposition
+       1  Oak        4   +0.42      +0.83         -0.42
+       2  Hazel      4   -0.42      -0.83         +0.42
+
+    Removing any one of these games would change a group's leader:
+      Hazel 0, Oak 2  in group 2, Hazel would lead
+
+    Best match to add: Cedar v Hazel
+      It joins groups 1 and 2, so 4 more pairs of teams could be compared.
+
+    """
+}
