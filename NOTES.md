@@ -1,17 +1,7 @@
 # Notes
 
 ## Open questions
-SPEC.md is a short brief, so these were decided here.
-
-- **Is there one home advantage, or one for each group?** There's one for the whole league. So a
-  game in one group can move the ratings, and even the leader, of another.
-- **Who is "the leader" if there's a tie, or several groups?** The leaders are all the teams that
-  rank first in their own group. A game changes the leader if the same scores without it have a
-  different set of leaders. That includes making or breaking a tie, splitting a group so that the
-  other part gets a leader of its own, and leaving a leader with no games.
-- **What does "best connect" mean?** With several groups, it's the match that lets the most pairs
-  of teams be compared. With one, it's the match between the two most weakly linked teams that
-  haven't met. The scores play no part in it.
+None.
 
 ## Rules that must always hold
 1. Teams with no chain of games between them are never ranked against each other.
@@ -29,6 +19,15 @@ SPEC.md is a short brief, so these were decided here.
 9. Adding or removing text direction marks never changes the report.
 
 ## Other rules
+- There's one home advantage for the whole league. So a game in one group can move the ratings, and
+  even the leader, of another.
+- The leaders are all the teams that rank first in their own group. A game changes the leader if the
+  same scores without it have a different set of leaders. That includes making or breaking a tie,
+  splitting a group so that the other part gets a leader of its own, and leaving a leader with no
+  games.
+- With several groups, the match that best connects the league is the one that lets the most pairs
+  of teams be compared. With one, it's the match between the two most weakly linked teams that
+  haven't met. The scores play no part in it.
 - Different flags, such as England's and Scotland's, make different names. The single letter `ŉ`
   (U+0149) is different from any apostrophe followed by `n`.
 - A score is a whole number from 0 to 2^63 - 1. A game with a blank score is a mistake, and isn't
