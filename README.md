@@ -57,7 +57,7 @@ For those, it prints:
 It exits with 1 for a mistake in the scores, 2 for a wrong option or a file that it can't read, and
 3 if it couldn't write the report. If the reader of a pipe goes away, it stops quietly with 141. On
 four cores, 200 teams with 3,000 games take about a second, and 600 teams with 4,000 games take
-about half a minute.
+about 45 seconds.
 
 ## Which names are one team
 
