@@ -1,7 +1,11 @@
 # Notes
 
 ## Open questions
-None.
+- Is `Bye,,Bye,` a mistake? A fixture is checked as a game is, which would refuse it, but a bye is
+  skipped. It's skipped, since a draw with two empty places has such lines, and no team is in them.
+  Any other mistake in a bye's line, such as a blank name or a wrong venue, is refused.
+- Should a bye with scores, such as `Ash,3,Bye,0`, be skipped too? Only fixtures are, so it's a game
+  against a team called Bye, which is rated.
 
 ## Rules that must always hold
 1. Teams with no chain of games between them are never ranked against each other.
@@ -10,13 +14,18 @@ None.
 3. The ratings in each group sum to zero, and each rating is exactly its results plus its
    opposition.
 4. Two teams share a rank only if their ratings are exactly equal. Rounding never decides a rank.
-5. The order of the results never changes what's printed.
+5. The order of the lines never changes what's printed.
 6. A game is listed as changing the leader if, and only if, deleting it really does.
 7. The suggested match has never been played, and it joins two groups if there's more than one.
    One is suggested unless every two teams have met.
 8. Which of the four apostrophes was typed never changes a rating, a rank, a group or an order. It
    changes only how the name is shown.
 9. Adding or removing text direction marks never changes the report.
+10. A fixture never counts as a game. The report always begins with exactly what the played games
+    alone would give.
+11. A fixture has a prediction just if a chain of played games links its teams, and the prediction
+    follows exactly from the table's ratings and home advantage.
+12. Every fixture but a bye is accounted for exactly once.
 
 ## Other rules
 - There's one home advantage for the whole league. So a game in one group can move the ratings, and
@@ -30,9 +39,10 @@ None.
   haven't met. The scores play no part in it.
 - Different flags, such as England's and Scotland's, make different names. The single letter `ŉ`
   (U+0149) is different from any apostrophe followed by `n`.
-- A score is a whole number from 0 to 2^63 - 1. A game with a blank score is a mistake, and isn't
-  taken for a fixture. So is a team that plays itself, under any spelling, or a name with a control
-  character.
+- A score is a whole number from 0 to 2^63 - 1. A line with both scores blank is a fixture. One
+  blank score is a mistake, whatever the other is. So is a team that plays itself, under any
+  spelling, or a name with a control character.
+- A skipped bye counts for nothing: it adds no team, and no use of a spelling.
 - A tab in a name counts as a space, and so does a line break in a quoted name.
 - Text direction marks make no separate spelling, and a name with nothing else is blank.
 - A quoted cell with a line break and two or more commas is a mistake, since it's likely to be
@@ -54,3 +64,12 @@ None.
 - How weakly two teams are linked is their effective resistance, with each game as a wire of one ohm.
 - Of the matches that would let the most pairs be compared, the one that links those pairs most
   tightly is suggested. Any tie that's left goes to the first by name.
+- Fixtures are listed by home name, then away name, with neutral last. Repeats are listed once, with
+  their count. `Ash v Oak (neutral)` and `Oak v Ash (neutral)` aren't repeats of each other.
+- Only a prediction's final margin is rounded. Exactly zero is `level`, and any other margin that
+  rounds to zero is `less than 0.01`.
+- The suggested match is "already a fixture" if its teams have one, either way round, at any venue.
+- Of the fixtures that would let the most pairs be compared, the best is the one that would leave
+  those pairs the least total effective resistance, if it's played once. Any tie for the best
+  fixture goes to the first listed.
+- The counts in the fixtures' sections have commas, as in `3,000 fixtures` and `(1,000 times)`.
