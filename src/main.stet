@@ -19,25 +19,25 @@ Options is cli.Cli { file as "FILE" }
 // The ways that a run can fail. Each one holds the message for the user.
 type Failure = bad_scores(Text) | read_failed(Text) | write_failed(Text)
 
-fn read_results(file: cli.FileOrDash?) -> List<scores.Result> {
+fn read_sheet(file: cli.FileOrDash?) -> scores.Sheet {
   input = io.reader_or_stdin(file?.path()).read_all() catch e { fail Failure.read_failed("{e}") }
   text = input.utf8() else fail Failure.bad_scores("the scores aren't UTF-8 text")
   scores.parse(text) catch e { fail Failure.bad_scores("line {e.line}: {e.message}") }
 }
 
 fn run(options: Options) {
-  // A run that succeeds has printed the whole report for the results that it read, and no more.
+  // A run that succeeds has printed the whole report for the sheet that it read, and no more.
   claim if succeeds {
-    any read_results(_) returned results {
-      io.printed() == report.text(results, if options.exact { :exact } else { :rounded }).bytes
+    any read_sheet(_) returned sheet {
+      io.printed() == report.text(sheet, if options.exact { :exact } else { :rounded }).bytes
     }
   }
 
   // Nothing is printed unless all of the scores could be read.
-  claim before io.with_stdout(_) { read_results returned _ }
+  claim before io.with_stdout(_) { read_sheet returned _ }
 
-  results = read_results(options.file)
-  output = report.text(results, if options.exact { :exact } else { :rounded })
+  sheet = read_sheet(options.file)
+  output = report.text(sheet, if options.exact { :exact } else { :rounded })
   io.with_stdout(printer => printer(output)) catch e {
     fail Failure.write_failed("the output is incomplete: {e.text()}")
   }

@@ -1,6 +1,6 @@
 // These tests run the real main on a simulated machine.
 import server/scenarios { CommandResult, run_command, start_command, write_file }
-import ./samples { results_in }
+import ./samples { sheet_in }
 
 const one_game = "Ash,3,Elm,1\n"
 
@@ -10,7 +10,7 @@ fn with_tool(scene: fn()) {
 
 test "reads a file or standard input" with scenarios {
   with_tool(() => {
-    expected = CommandResult { stdout: report.text(results_in(one_game), :rounded) }
+    expected = CommandResult { stdout: report.text(sheet_in(one_game), :rounded) }
     expect run_command("scores.csv") == expected
     expect run_command("", input: one_game) == expected
     expect run_command("-", input: one_game) == expected

@@ -5,7 +5,7 @@ import ./fit { Fit }
 import ./groups { Group }
 import ./next_match { Suggestion }
 import ./pivotal { Change, PivotalGame }
-import ./scores { Result }
+import ./scores { Result, Sheet }
 import ./solver { Solution }
 import ./standings { Standing }
 
@@ -225,14 +225,15 @@ fn describe(results: [Result], precision: Precision) -> Text {
 
 // Returns everything that the command prints. The results are sorted first, so that nothing after
 // that can depend on their order.
-pub fn text(results: [Result], precision: Precision) -> Text {
-  claim results.is_empty()
-    or result.bytes == Findings.of(results.sorted()).sections(precision).join("\n")
+pub fn text(sheet: Sheet, precision: Precision) -> Text {
+  claim sheet.results.is_empty()
+    or result.bytes == Findings.of(sheet.results.sorted()).sections(precision).join("\n")
 
-  describe(results.sorted(), precision)
+  describe(sheet.results.sorted(), precision)
 }
 
-pub proof fn order_is_ignored(results: [Result], shuffled: [Result], precision: Precision) {
-  require is_permutation(results, shuffled)
-  claim text(results, precision) == text(shuffled, precision)
+pub proof fn order_is_ignored(sheet: Sheet, shuffled: Sheet, precision: Precision) {
+  require is_permutation(sheet.results, shuffled.results)
+  require is_permutation(sheet.fixtures, shuffled.fixtures)
+  claim text(sheet, precision) == text(shuffled, precision)
 }

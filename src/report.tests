@@ -1,10 +1,10 @@
 import random
 import ./model
 import ./model_report
-import ./samples { Draw, Draws, Spelling, TypedDraw, TypedDraws, csv_of, results_in, results_of }
+import ./samples { Draw, Draws, Spelling, TypedDraw, TypedDraws, csv_of, results_of, sheet_in }
 
 test "one group, with a home advantage" {
-  expect text(results_in("Ash,5,Elm,0; Elm,0,Ash,1; Oak,1,Elm,1,neutral"), :exact) == """
+  expect text(sheet_in("Ash,5,Elm,0; Elm,0,Ash,1; Oak,1,Elm,1,neutral"), :exact) == """
     3 teams, 3 games.
     Home advantage: +2 a game, which is taken out of the results.
 
@@ -22,7 +22,7 @@ test "one group, with a home advantage" {
 }
 
 test "separate groups get separate tables" {
-  expect text(results_in("Ash,9,Elm,0; Fir,1,Oak,0; Oak,2,Yew,2"), :rounded) == """
+  expect text(sheet_in("Ash,9,Elm,0; Fir,1,Oak,0; Oak,2,Yew,2"), :rounded) == """
     5 teams, 3 games, in 2 groups.
     No chain of games links the groups, so teams in different groups can't be compared.
     Home advantage: this schedule can't reveal one, so none is counted.
@@ -49,14 +49,14 @@ test "separate groups get separate tables" {
 }
 
 test "says when rounding hides what decided a rank" {
-  results = results_in("Ash,0,Elm,0;".repeat(200) + "Ash,0,Elm,1")
-  expect text(results, :rounded).contains("1  Elm     201    0.00")
-  expect text(results, :rounded).contains("Use --exact")
-  expect not text(results, :exact).contains("Use --exact")
+  sheet = sheet_in("Ash,0,Elm,0;".repeat(200) + "Ash,0,Elm,1")
+  expect text(sheet, :rounded).contains("1  Elm     201    0.00")
+  expect text(sheet, :rounded).contains("Use --exact")
+  expect not text(sheet, :exact).contains("Use --exact")
 }
 
 fn has_line(games: Str, line: Str) -> Bool {
-  text(results_in(games), :rounded).lines().any(printed => printed.words().list().join(" ") == line)
+  text(sheet_in(games), :rounded).lines().any(printed => printed.words().list().join(" ") == line)
 }
 
 test "says what each removal would do" {
@@ -78,7 +78,7 @@ test "the match may join groups that aren't listed next to each other" {
 }
 
 test "a game is listed before the same score at a neutral venue" {
-  printed = text(results_in("A,1,B,0,neutral; A,1,B,0; A,0,B,2; B,0,A,0"), :rounded)
+  printed = text(sheet_in("A,1,B,0,neutral; A,1,B,0; A,0,B,2; B,0,A,0"), :rounded)
   expect printed.lines()
       .filter(line => line.contains("A 1, B 0"))
       .map(line => without_padding(line))
@@ -86,13 +86,13 @@ test "a game is listed before the same score at a neutral venue" {
 }
 
 expect has_line("A,1,B,0", "There's no unplayed match to suggest, since every two teams have met.")
-expect text([], :rounded) == "No games have been played, so there's nothing to rate.\n"
+expect text(Sheet {}, :rounded) == "No games have been played, so there's nothing to rate.\n"
 
 test "shuffling the results changes nothing" (draws: Draws, seed: u32) {
-  results = results_of(draws)
-  var shuffled = copy results, generator = random.new(seed)
-  generator.shuffle(edit shuffled)
-  expect text(shuffled, :exact) == text(results, :exact)
+  sheet = Sheet { results: results_of(draws) }
+  var shuffled = copy sheet, generator = random.new(seed)
+  generator.shuffle(edit shuffled.results)
+  expect text(shuffled, :exact) == text(sheet, :exact)
 }
 
 fn without_padding(line: Str) -> Text {
@@ -107,7 +107,7 @@ fn expect_matches_model(draws: [TypedDraw]) {
       expected = expected.replace(team, samples.shown_name(draws, team))
     }
 
-    printed = text(results_in(csv_of(draws)), precision)
+    printed = text(sheet_in(csv_of(draws)), precision)
     expect printed.lines().map(line => without_padding(line)).join("\n") == expected
   }
 }
@@ -142,14 +142,14 @@ test "sparse leagues are reported as the model reports them" (seed: u32) {
 test "teams that differ only by a flag don't link their opponents" {
   england = "\u{1f3f4}\u{e0067}\u{e0062}\u{e0065}\u{e006e}\u{e0067}\u{e007f}"
   scotland = "\u{1f3f4}\u{e0067}\u{e0062}\u{e0073}\u{e0063}\u{e0074}\u{e007f}"
-  printed = text(results_in("Lions {england},3,Ash,0; Lions {scotland},0,Elm,5"), :rounded)
+  printed = text(sheet_in("Lions {england},3,Ash,0; Lions {scotland},0,Elm,5"), :rounded)
   expect printed.lines()[0] == "4 teams, 2 games, in 2 groups."
   expect has_line("{england},3,{scotland},0", "2 teams, 1 game.")
 }
 
 test "a curly apostrophe doesn't make a second team" {
   games = "St Mary's,3,Oak,0; Oak,1,Elm,1; Elm,2,St Mary’s,0; St Mary's,1,Elm,1"
-  expect text(results_in(games), :rounded) == """
+  expect text(sheet_in(games), :rounded) == """
     3 teams, 4 games.
     Home advantage: +1.44 a game, which is taken out of the results.
 
@@ -168,7 +168,7 @@ test "a curly apostrophe doesn't make a second team" {
 test "any apostrophe is ordered as the straight one, and shown as it was typed" {
   games = "O’Neil,1,Oak,1,neutral; O’Neil,2,Elm,0,neutral; Oak,2,Elm,0,neutral;"
     + "Elm,0,O\u{2018}Neil,2,neutral; O\u{2bc}Neil,0,Oak,0,neutral"
-  expect text(results_in(games), :exact) == """
+  expect text(sheet_in(games), :exact) == """
     3 teams, 5 games.
     Home advantage: this schedule can't reveal one, so none is counted.
 
@@ -186,7 +186,7 @@ test "any apostrophe is ordered as the straight one, and shown as it was typed" 
 
 test "a missing apostrophe or a Turkish capital still makes another team" {
   games = "St Mary’s,2,St Marys,0; St Marys,1,St Mary's,1; IŞIK,3,Işık,0"
-  expect text(results_in(games), :rounded) == """
+  expect text(sheet_in(games), :rounded) == """
     4 teams, 3 games, in 2 groups.
     No chain of games links the groups, so teams in different groups can't be compared.
     Home advantage: +1.00 a game, which is taken out of the results.
@@ -215,7 +215,7 @@ test "pasted scores are reported without their direction marks" {
   games = "\u{200f}home,home score,away,away score\nAsh\u{200e},1,Elm,\u{202d}0\u{202c}\n\u{200e}\n"
     + "\u{2068}\"Oak, Old\"\u{2069},2,\u{202a}Ash\u{202c},2,neutral\u{200f}\n"
     + "E\u{61c}lm,0,\"\u{202e}Oak, Old\",3\n"
-  expect text(results_in(games), :rounded) == """
+  expect text(sheet_in(games), :rounded) == """
     3 teams, 3 games.
     Home advantage: -1.00 a game, which is taken out of the results.
 
@@ -234,7 +234,7 @@ test "pasted scores are reported without their direction marks" {
 
 test "the other groups still count toward the home advantage once a game is removed" {
   games = "Oak,0,Hazel,2; Oak,2,Hazel,1; Oak,1,Hazel,1; Hazel,0,Oak,2; Elm,0,Cedar,0; Elm,1,Cedar,0"
-  expect text(results_in(games), :rounded) == """
+  expect text(sheet_in(games), :rounded) == """
     4 teams, 6 games, in 2 groups.
     No chain of games links the groups, so teams in different groups can't be compared.
     Home advantage: -1.17 a game, which is taken out of the results.

@@ -1,6 +1,6 @@
 // Leagues for tests, written out or generated.
 import ./groups { Group }
-import ./scores { Result }
+import ./scores { Result, Sheet }
 
 // With few teams and low scores, ties, repeated games and separate groups all come up often.
 pub type TeamNumber = Int where 0 <= it <= 6
@@ -27,10 +27,12 @@ pub fn results_of(draws: [Draw]) -> List<Result> {
   })
 }
 
-// Reads games that are separated by semicolons.
-pub fn results_in(text: Str) -> List<Result> {
+// Reads lines that are separated by semicolons.
+pub fn sheet_in(text: Str) -> Sheet {
   scores.parse(text.replace(";", "\n")) catch e { panic("a test's scores are wrong: {e.message}") }
 }
+
+pub fn results_in(text: Str) -> List<Result> { sheet_in(text).results }
 
 pub fn groups_in(text: Str) -> List<Group> { groups.split(results_in(text)) }
 

@@ -1,4 +1,4 @@
-// Reads the organizer's scores, which are CSV with a row for each game.
+// Reads the organizer's scores, which are CSV with a row for each game or fixture.
 import csv
 import unicode
 
@@ -10,12 +10,22 @@ pub data Result { home: Text, away: Text, home_score: Score, away_score: Score, 
 
 pub Result is Ordered
 
+// A game that's still to be played.
+pub data Fixture { home: Text, away: Text, is_neutral: Bool }
+
+pub Fixture is Ordered
+
+pub data Sheet { results: List<Result> = [], fixtures: List<Fixture> = [] }
+
+type Row = played(Result) | fixture(Fixture) | skipped
+
 pub table Problem  | message: Str {
   wrong_cell_count | "expected home team, home score, away team, away score"
   runaway_quote    | "a quote runs on into another game's line"
   blank_name       | "a team's name is blank"
   unsafe_name      | "a team's name has a control character"
   plays_itself     | "a team can't play itself"
+  one_blank_score  | "give both scores, or leave both blank"
   bad_score        | "a score must be a whole number, 0 or more"
   huge_score       | "a score must be less than 2^63"
   bad_venue        | "the fifth cell must be \"neutral\" or blank"
@@ -69,18 +79,28 @@ fn parse_is_neutral(cell: Str) -> Bool {
   }
 }
 
-fn parse_result(cells: [Text]) -> Result {
+fn parse_match(cells: [Text]) -> Row {
   if cells.size is not 4 | 5 { fail Problem.wrong_cell_count }
   home = parse_name(cells[0])
   away = parse_name(cells[2])
-  if team_key(home) == team_key(away) { fail Problem.plays_itself }
-  Result {
+  keys = [team_key(home), team_key(away)]
+  venue = if cells.size == 5 { cells[4][..] } else { "" }
+  is_fixture = cells[1].is_empty() and cells[3].is_empty()
+  is_bye = is_fixture and keys.has("bye")
+  if keys[0] == keys[1] and not is_bye { fail Problem.plays_itself }
+  if is_fixture {
+    fixture = Fixture { home, away, is_neutral: parse_is_neutral(venue) }
+    return if is_bye { :skipped } else { :fixture(fixture) }
+  }
+
+  if cells[1].is_empty() or cells[3].is_empty() { fail Problem.one_blank_score }
+  :played(Result {
     home,
     away,
     home_score: parse_score(cells[1]),
     away_score: parse_score(cells[3]),
-    is_neutral: cells.size == 5 and parse_is_neutral(cells[4]),
-  }
+    is_neutral: parse_is_neutral(venue),
+  })
 }
 
 fn is_heading(cells: [Text]) -> Bool {
@@ -91,12 +111,12 @@ fn is_heading(cells: [Text]) -> Bool {
 // have six commas or more, and a row has at most four between its cells, so the rest are inside.
 fn joins_games(cell: Str) -> Bool { cell.has('\n') and cell.count(",") >= 2 }
 
-// Returns none for a blank row or a heading.
-fn parse_row(row: [Text]) -> Result? {
+// A blank row, a heading or a bye is skipped.
+fn parse_row(row: [Text]) -> Row {
   if row.any(cell => joins_games(cell)) { fail Problem.runaway_quote }
   cells = row.map(cell => copy unicode.trim(cell))
-  if cells.all(cell => cell.is_empty()) or is_heading(cells) { return none }
-  parse_result(cells)
+  if cells.all(cell => cell.is_empty()) or is_heading(cells) { return :skipped }
+  parse_match(cells)
 }
 
 const byte_order_mark = '\u{feff}'
@@ -117,20 +137,24 @@ fn with_plain_lines(text: Str) -> Text {
 }
 
 // Fails at the first mistake, since ratings that left out a game would look just as convincing.
-pub fn parse(text: Str) -> List<Result> {
+pub fn parse(text: Str) -> Sheet {
   strict = csv.repair(with_plain_lines(text), ',', csv.Leniency { trim_around_quotes: true })
-  var reader = csv.reader(strict, ','), results = List<Result>()
+  var reader = csv.reader(strict, ','), sheet = Sheet {}
   while (reader.next() catch e {
     fail InvalidLine { line: e.line, message: "{e.kind.message()}" }
   }) {
-    game = parse_row(reader.row) catch problem {
+    row = parse_row(reader.row) catch problem {
       fail InvalidLine { line: reader.line, message: problem.message }
     }
 
-    if game is some(played) { results.push(played) }
+    match take row {
+      :played(game) => sheet.results.push(game)
+      :fixture(fixture) => sheet.fixtures.push(fixture)
+      :skipped => {}
+    }
   }
 
-  results
+  sheet
 }
 
 // The two differ at most in how their teams are spelled.

@@ -12,7 +12,7 @@ fn mistake(text: Str) -> Text {
 }
 
 test "reads a game from each row, and keeps repeats" {
-  expect parse("Ash,3,Elm,1\nAsh,3,Elm,1,\nElm,0,Oak,0,Neutral") == [
+  expect parse("Ash,3,Elm,1\nAsh,3,Elm,1,\nElm,0,Oak,0,Neutral").results == [
     game("Ash", 3, "Elm", 1),
     game("Ash", 3, "Elm", 1),
     Result { ..game("Elm", 0, "Oak", 0), is_neutral: true },
@@ -21,19 +21,19 @@ test "reads a game from each row, and keeps repeats" {
 
 test "reads what a spreadsheet or a person writes" {
   text = "\u{feff}Home,Home score,Away,Away score,Venue\r\n,,,,\r\n\r\n Schalke  04 , 2, \"Elm, Old\" ,1\r\n"
-  expect parse(text) == [game("Schalke 04", 2, "Elm, Old", 1)]
-  expect parse("Home,1,Away,2") == [game("Home", 1, "Away", 2)]
-  expect parse("").is_empty()
+  expect parse(text).results == [game("Schalke 04", 2, "Elm, Old", 1)]
+  expect parse("Home,1,Away,2").results == [game("Home", 1, "Away", 2)]
+  expect parse("").results.is_empty()
 }
 
 test "a heading is skipped wherever it is, but only if it's whole" {
-  expect parse("Ash,3,Elm,1\nhome,home score,away,away score\nElm,0,Oak,0")
+  expect parse("Ash,3,Elm,1\nhome,home score,away,away score\nElm,0,Oak,0").results
     == [game("Ash", 3, "Elm", 1), game("Elm", 0, "Oak", 0)]
   expect mistake("Ash,3,Elm,1\nHome") == "2: {Problem.wrong_cell_count.message}"
 }
 
 test "a row may end in any of the usual ways" {
-  expect parse("Ash,3,Elm,1{each("\n", "\r\n", "\r")}Elm,0,Oak,0")
+  expect parse("Ash,3,Elm,1{each("\n", "\r\n", "\r")}Elm,0,Oak,0").results
     == [game("Ash", 3, "Elm", 1), game("Elm", 0, "Oak", 0)]
 }
 
@@ -48,13 +48,13 @@ test "spacing doesn't make another team, even around an invisible character" {
 }
 
 test "a line break or a tab in a name is a space" {
-  expect parse("\"Old{each("\n", "\t")}Elm\",1,Ash,0") == [game("Old Elm", 1, "Ash", 0)]
+  expect parse("\"Old{each("\n", "\t")}Elm\",1,Ash,0").results == [game("Old Elm", 1, "Ash", 0)]
 }
 
 test "a direction mark beside a name or a score is ignored" {
   mark = each("\u{200e}", "\u{202e}")
-  expect parse("Ash{mark},1,Elm,0") == [game("Ash", 1, "Elm", 0)]
-  expect parse("Ash,1{mark},Elm,0") == [game("Ash", 1, "Elm", 0)]
+  expect parse("Ash{mark},1,Elm,0").results == [game("Ash", 1, "Elm", 0)]
+  expect parse("Ash,1{mark},Elm,0").results == [game("Ash", 1, "Elm", 0)]
 }
 
 test "direction marks don't hide a blank name or another control character" {
@@ -68,8 +68,7 @@ test "names the line of the first mistake" {
   expect mistake("Ash,1,{each("", " ", "\u{200b}")},0") == "1: {Problem.blank_name.message}"
   expect mistake("A\u{1b}[2J,1,Elm,0") == "1: {Problem.unsafe_name.message}"
   expect mistake("Ash,1, ASH,0") == "1: {Problem.plays_itself.message}"
-  expect mistake("Ash,{each("", "-1", "+1", "1.5", "Elm")},Elm,0")
-    == "1: {Problem.bad_score.message}"
+  expect mistake("Ash,{each("-1", "+1", "1.5", "Elm")},Elm,0") == "1: {Problem.bad_score.message}"
   expect mistake("Ash,1,Elm,9223372036854775808") == "1: {Problem.huge_score.message}"
   expect mistake("Ash,1,Elm,9223372036854775807") == "none"
   expect mistake("Ash,1,Elm,0,away") == "1: {Problem.bad_venue.message}"
@@ -77,8 +76,8 @@ test "names the line of the first mistake" {
 }
 
 test "a team's spellings become its commonest one" {
-  results = parse("CAFÉ,1,ash,0\nCafé,2,Ash,0\nCafé,3,Cafe,0\nCafe\u{301}\u{200b},4,Oak,0")
-  expect unify_spellings(results) == [
+  sheet = parse("CAFÉ,1,ash,0\nCafé,2,Ash,0\nCafé,3,Cafe,0\nCafe\u{301}\u{200b},4,Oak,0")
+  expect unify_spellings(sheet.results) == [
     game("Café", 1, "Ash", 0),
     game("Café", 2, "Ash", 0),
     game("Café", 3, "Cafe", 0),
@@ -93,7 +92,7 @@ test "however the teams are spelled, each game is read as it was meant" (draws: 
     away: shown_name(draws, meant.away),
   })
 
-  expect unify_spellings(parse(csv_of(draws))) == expected
+  expect unify_spellings(parse(csv_of(draws)).results) == expected
 }
 
 test "damaged input is read or refused, with no panic or hang" (position: u16, new_byte: u8?) {
@@ -170,7 +169,7 @@ test "ditto marks are refused, and don't swallow the games between them" {
 }
 
 test "a name may have a comma and a line break, or many commas" {
-  expect parse("\"Elm,\nOld\",1,\"Ash, Oak, Yew, Fir\",0")
+  expect parse("\"Elm,\nOld\",1,\"Ash, Oak, Yew, Fir\",0").results
     == [game("Elm, Old", 1, "Ash, Oak, Yew, Fir", 0)]
 }
 
@@ -186,18 +185,19 @@ table Quoting | typed: Str {
 
 test "whatever the quotes, each line's game is read or the scores are refused" {
   line_end = each("\n", "\r\n", "\r")
+  score = each("1", "")
   var lines = List<Text>()
   for home in Quoting.all {
     for away in Quoting.all {
-      lines.push("{home.typed},1,{away.typed.replace("Ash", "Elm")},0")
+      lines.push("{home.typed},{score},{away.typed.replace("Ash", "Elm")},{score}")
     }
   }
 
   for first in lines {
     for last in lines {
       for between in ["", "Oak,2,Yew,2,neutral{line_end}"] {
-        results = parse("{first}{line_end}{between}{last}") catch _ { continue }
-        expect results.size == if between.is_empty() { 2 } else { 3 }
+        sheet = parse("{first}{line_end}{between}{last}") catch _ { continue }
+        expect sheet.results.size + sheet.fixtures.size == if between.is_empty() { 2 } else { 3 }
       }
     }
   }
@@ -206,8 +206,8 @@ test "whatever the quotes, each line's game is read or the scores are refused" {
 test "a second export's heading is skipped, and its games are read" {
   expected = [game("Ash", 3, "Elm", 1), game("Elm", 0, "Oak", 0)]
   start = "\u{feff}\"home\",\"home score\",\"away\",\"away score\"\r\n"
-  expect parse("{start}\"Ash\",3,\"Elm\",1\r\n{start}\"Elm\",0,\"Oak\",0\r\n") == expected
-  expect parse("Ash,3,Elm,1\nhome,home score,away,away score\rElm,0,Oak,0\r") == expected
+  expect parse("{start}\"Ash\",3,\"Elm\",1\r\n{start}\"Elm\",0,\"Oak\",0\r\n").results == expected
+  expect parse("Ash,3,Elm,1\nhome,home score,away,away score\rElm,0,Oak,0\r").results == expected
 }
 
 table LineEnd | typed: Str {
@@ -248,18 +248,18 @@ fn Export.saved(self) -> Text {
 }
 
 test "files that are joined are read as all of their games" (exports: Exports) {
-  expect parse(exports.map(export => export.saved()).join(""))
+  expect parse(exports.map(export => export.saved()).join("")).results
     == exports.flat_map(export => results_of(export.draws))
 }
 
 const direction_marks = "\u{61c}\u{200e}\u{200f}\u{202a}\u{202b}\u{202c}\u{202d}\u{202e}"
   + "\u{2066}\u{2067}\u{2068}\u{2069}"
 
-type Reading = read(List<Result>) | refused(InvalidLine)
+type Reading = read(Sheet) | refused(InvalidLine)
 
 fn reading_of(text: Str) -> Reading {
-  results = parse(text) catch e { return :refused(e) }
-  :read(results)
+  sheet = parse(text) catch e { return :refused(e) }
+  :read(sheet)
 }
 
 test "no direction mark, in any place, changes the games or the mistake that's found" {
@@ -269,6 +269,7 @@ test "no direction mark, in any place, changes the games or the mistake that's f
     "Ash,1,Elm,0\r\n\r\nAsh,1,ASH,0",
     "Ash,1,,0",
     "Ash,,Elm,0",
+    "Ash,,Elm, ,neutral\nOak,,Bye,",
     "Ash\u{1b},1,Elm,0",
     "\",2,Oak,0\n\",3,Yew,1",
     "",
@@ -293,7 +294,7 @@ test "scores that are strewn with direction marks are read as they were meant" (
     marked.push_char(character)
   }
 
-  expect parse(marked) == results_of(export.draws)
+  expect parse(marked).results == results_of(export.draws)
 }
 
 test "any other control character in a name is refused, and any other unseen one is kept" {
@@ -307,7 +308,42 @@ test "any other control character in a name is refused, and any other unseen one
     if is_control {
       expect mistake("{name},1,Elm,0") == "1: {Problem.unsafe_name.message}"
     } else {
-      expect parse("{name},1,Elm,0") == [game(name, 1, "Elm", 0)]
+      expect parse("{name},1,Elm,0").results == [game(name, 1, "Elm", 0)]
     }
+  }
+}
+
+test "a line with both scores blank is a fixture, and repeats are kept" {
+  fixture = Fixture { home: "Ash", away: "Elm", is_neutral: false }
+  expect parse("Ash,,Elm,\nOak,0,Elm,0\nAsh, ,Elm,\"\",\nAsh,\u{a0},Elm,,Neutral") == Sheet {
+    results: [game("Oak", 0, "Elm", 0)],
+    fixtures: [fixture, fixture, Fixture { ..fixture, is_neutral: true }],
+  }
+}
+
+test "one blank score is a mistake" {
+  line = each("Oak,2,Ash,", "Ash,,Elm,0", "Oak,x,Ash, ,neutral", "Oak,3,Bye,")
+  expect mistake("Ash,1,Elm,0\nElm,,Oak,\n{line}\n") == "3: give both scores, or leave both blank"
+}
+
+test "a fixture is checked as a game is" {
+  expect mistake("Ash,1,Elm,0\nElm,,Oak,\nOak,,OAK,\n") == "3: {Problem.plays_itself.message}"
+
+  away = each("Elm", "Bye")
+  expect mistake("Ash,,{away}{each("", ",,neutral,")}") == "1: {Problem.wrong_cell_count.message}"
+  expect mistake(",,{away},") == "1: {Problem.blank_name.message}"
+  expect mistake("Ash\u{1b},,{away},") == "1: {Problem.unsafe_name.message}"
+  expect mistake("Ash,,{away},,away") == "1: {Problem.bad_venue.message}"
+}
+
+test "a bye is skipped, on either side and under any spelling" {
+  bye = each("Bye", " BYE ", "\"bye\"", "B\u{ad}ye")
+  expect parse("Ash,,{bye},\n{bye},,Elm,,neutral\n{bye},,Bye,") == Sheet {}
+}
+
+test "a game with scores isn't a bye, and nor is a longer name" {
+  expect parse("Ash,3,Bye,0\nAsh,,Bye FC,") == Sheet {
+    results: [game("Ash", 3, "Bye", 0)],
+    fixtures: [Fixture { home: "Ash", away: "Bye FC", is_neutral: false }],
   }
 }
