@@ -223,3 +223,10 @@ proof fn respelling_keeps_count(a: [Result], b: [Result], entered: Result) {
     respelling_keeps_count(a[..a.size - 1], b[..b.size - 1], entered)
   }
 }
+
+// A team, by its group's position in the league and its own in that group.
+pub data Member { group: Size, team: Size }
+
+pub spec fn is_member(league: [Group], member: Member) -> Bool {
+  member.group < league.size and member.team < league[member.group].teams.size
+}

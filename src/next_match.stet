@@ -5,12 +5,11 @@
 // between their ratings, in units of one game's, when the home advantage is known.
 import big { Integer }
 import ./exact { Fraction }
-import ./groups { Group }
+import ./groups { Group, Member, is_member }
 import ./matrix { Inverse }
 import ./scores
 
 pub data Pair { first: Size, second: Size }
-pub data Member { group: Size, team: Size }
 
 pub type Suggestion =
   | join_groups(Member, Member)  // The two teams are in different groups.
@@ -142,10 +141,6 @@ fn best_outside(all: [Candidate], excluded: Size?) -> Candidate {
   }
 
   best else panic("there's another group")
-}
-
-pub spec fn is_member(league: [Group], member: Member) -> Bool {
-  member.group < league.size and member.team < league[member.group].teams.size
 }
 
 // `inverses` has an item for each of the league's groups.

@@ -170,7 +170,22 @@ pub spec fn is_named(results: [Result], name: Text) -> Bool {
   any game in results { game.home == name or game.away == name }
 }
 
-// Gives each team the spelling that was used most often, or the first in byte order if they tie.
+// Returns, by key, the spelling that was used most often, or the first in byte order if they tie.
+pub fn commonest_spellings(uses: Map<Text, Int>) -> Map<Text, Text> {
+  claim every key, name in result { team_key(name) == key and uses.has(name) }
+
+  var chosen = Map<Text, Text>()
+  for entry in uses.entry_list().sorted_by(entry => (-entry.value, entry.key[..])) {
+    invariant every key, name in chosen { team_key(name) == key and uses.has(name) }
+
+    key = team_key(entry.key)
+    if not chosen.has(key) { chosen[key] = entry.key }
+  }
+
+  chosen
+}
+
+// Gives each team its commonest spelling.
 pub fn unify_spellings(results: [Result]) -> List<Result> {
   // No game is lost or added, and each keeps its teams, its scores and its venue.
   claim result.size == results.size
@@ -195,12 +210,12 @@ pub fn unify_spellings(results: [Result]) -> List<Result> {
     uses.increment(game.away)
   }
 
-  var chosen = Map<Text, Text>(), respelled = Map<Text, Text>()
-  for entry in uses.entry_list().sorted_by(entry => (-entry.value, entry.key[..])) {
-    invariant every key, name in chosen { team_key(name) == key and uses.has(name) }
+  chosen = commonest_spellings(uses)
+  var respelled = Map<Text, Text>()
+  for used, _ in uses {
     invariant every name, spelling in respelled { chosen.get(team_key(name)) == spelling }
 
-    respelled[entry.key] = chosen.get_or_insert(team_key(entry.key), entry.key)
+    respelled[used] = chosen.get(team_key(used)) else panic("every team has a spelling")
   }
 
   results.map(game => Result {
