@@ -2,10 +2,11 @@
 import unicode
 import ./exact { Fraction }
 import ./fit { Fit }
+import ./fixtures { Listing }
 import ./groups { Group }
 import ./next_match { Suggestion }
 import ./pivotal { Change, PivotalGame }
-import ./scores { Result, Sheet }
+import ./scores { Sheet }
 import ./solver { Solution }
 import ./standings { Standing }
 
@@ -183,21 +184,55 @@ fn best_match(suggestion: Suggestion, league: [Group]) -> Text {
   }
 }
 
+fn matchup(listing: Listing) -> Text {
+  teams = "{listing.home.name} v {listing.away.name}"
+  if listing.is_neutral { "{teams} (neutral)" } else { teams }
+}
+
+fn prediction(listing: Listing, solved: Fit, precision: Precision) -> Text {
+  margin = listing.margin(solved) else return "no prediction"
+  if margin.numerator.is_zero() { return "level" }
+
+  favored = if margin.numerator.negative { listing.away } else { listing.home }
+  points = precision.show(Fraction { ..margin, numerator: margin.numerator.abs() })
+  "{favored.name} by {if points == "0.00" { "less than 0.01" } else { points.trim_prefix("+") }}"
+}
+
+fn still_to_play(listings: [Listing], solved: Fit, precision: Precision) -> Text {
+  cells: List<List<Text>> = listings.map(listing => {
+    repeats = if listing.copies > 1 { " ({listing.copies.with_noun("time")})" } else { "" }
+    ["", matchup(listing) + repeats, prediction(listing, solved, precision)]
+  })
+
+  "Still to play: {listings.sum(listing => listing.copies).with_noun("fixture")}\n"
+    + unicode.format_table(cells, [])
+}
+
 // All that the report has to say.
-type Findings { solved: Fit, pivotal: List<PivotalGame>, suggestion: Suggestion }
+type Findings {
+  solved: Fit,
+  pivotal: List<PivotalGame>,
+  suggestion: Suggestion,
+  listings: List<Listing>,
+}
 
-fn Findings.of(results: [Result]) -> Findings {
-  require results.size > 0
-  claim result.solved.league == groups.league_of(results)
+// If no games have been played, the league has no groups.
+fn Findings.of(sheet: Sheet) -> Findings {
+  claim result.solved.league == groups.league_of(sheet.results)
 
-  league = groups.league_of(results)
+  league = groups.league_of(sheet.results)
   inverses = league.map(group => solver.invert_schedule(group))
   solutions = List.filled_by(league.size, at => Solution(league[at], inverses[at]))
   solved =
     Fit.checked(league, solver.combine(solutions)) else panic("the solver finds the best fit")
   Findings {
     pivotal: pivotal.find(solved, inverses, solutions),
-    suggestion: next_match.suggest(solved.league, inverses),
+    suggestion: if solved.league.is_empty() {
+      :all_have_met
+    } else {
+      next_match.suggest(solved.league, inverses)
+    },
+    listings: fixtures.list(sheet.fixtures, solved.league),
     solved,
   }
 }
@@ -215,21 +250,33 @@ fn Findings.sections(self, precision: Precision) -> List<Text> {
   sections
 }
 
-fn describe(results: [Result], precision: Precision) -> Text {
-  if results.is_empty() {
+fn Findings.on_games(self, precision: Precision) -> Text {
+  if @solved.league.is_empty() {
     return "No games have been played, so there's nothing to rate.\n"
   }
 
-  Findings.of(results).sections(precision).join("\n")
+  @sections(precision).join("\n")
 }
 
-// Returns everything that the command prints. The results are sorted first, so that nothing after
+fn Findings.on_fixtures(self, precision: Precision) -> Text {
+  if @listings.is_empty() { return "" }
+  "\n" + still_to_play(@listings, @solved, precision)
+}
+
+fn in_order(sheet: Sheet) -> Sheet {
+  Sheet { results: sheet.results.sorted(), fixtures: sheet.fixtures.sorted() }
+}
+
+// Returns everything that the command prints. The lines are sorted first, so that nothing after
 // that can depend on their order.
 pub fn text(sheet: Sheet, precision: Precision) -> Text {
   claim sheet.results.is_empty()
-    or result.bytes == Findings.of(sheet.results.sorted()).sections(precision).join("\n")
+    or result.bytes
+      == Findings.of(in_order(sheet)).sections(precision).join("\n")
+        + Findings.of(in_order(sheet)).on_fixtures(precision).bytes
 
-  describe(sheet.results.sorted(), precision)
+  findings = Findings.of(in_order(sheet))
+  findings.on_games(precision) + findings.on_fixtures(precision)
 }
 
 pub proof fn order_is_ignored(sheet: Sheet, shuffled: Sheet, precision: Precision) {

@@ -1,5 +1,6 @@
 import random
 import ./model
+import ./model_fixtures
 import ./model_report
 import ./samples { Draw, Draws, Spelling, TypedDraw, TypedDraws, csv_of, results_of, sheet_in }
 
@@ -88,41 +89,52 @@ test "a game is listed before the same score at a neutral venue" {
 expect has_line("A,1,B,0", "There's no unplayed match to suggest, since every two teams have met.")
 expect text(Sheet {}, :rounded) == "No games have been played, so there's nothing to rate.\n"
 
-test "shuffling the results changes nothing" (draws: Draws, seed: u32) {
-  sheet = Sheet { results: results_of(draws) }
-  var shuffled = copy sheet, generator = random.new(seed)
-  generator.shuffle(edit shuffled.results)
-  expect text(shuffled, :exact) == text(sheet, :exact)
+test "shuffling the lines changes nothing" (draws: TypedDraws, to_play: TypedDraws, seed: u32) {
+  csv = csv_of(draws) + csv_of(to_play, is_played: false)
+  var shuffled = csv.lines(), generator = random.new(seed)
+  generator.shuffle(edit shuffled)
+  expect text(sheet_in(shuffled.join("\n")), :exact) == text(sheet_in(csv), :exact)
+}
+
+test "fixtures only add to the end of the report" (draws: TypedDraws, to_play: TypedDraws) {
+  whole = text(sheet_in(csv_of(to_play, is_played: false) + csv_of(draws)), :exact)
+  expect whole.starts_with(text(sheet_in(csv_of(draws)), :exact))
 }
 
 fn without_padding(line: Str) -> Text {
   line.split_text("  ").map(cell => cell.trim()).filter(cell => not cell.is_empty()).join(" | ")
 }
 
-fn expect_matches_model(draws: [TypedDraw]) {
+fn expect_matches_model(draws: [TypedDraw], to_play: [TypedDraw]) {
   meant = results_of(draws.map(typed => typed.draw))
+  scheduled = samples.fixtures_of(to_play.map(typed => typed.draw))
   for precision in Precision.all {
-    var expected = model_report.lines_for(meant, precision == :exact).join("\n")
-    for team in model.teams(meant) {
-      expected = expected.replace(team, samples.shown_name(draws, team))
+    lines = model_report.lines_for(meant, precision == :exact)
+      + model_fixtures.lines_for(meant, scheduled, precision == :exact)
+    var expected = lines.join("\n")
+
+    // The fixtures only name the teams that the games leave unnamed.
+    for source in [draws, to_play] {
+      for team in model.teams(results_of(source.map(typed => typed.draw))) {
+        expected = expected.replace(team, samples.shown_name(source, team))
+      }
     }
 
-    printed = text(sheet_in(csv_of(draws)), precision)
+    printed = text(sheet_in(csv_of(to_play, is_played: false) + csv_of(draws)), precision)
     expect printed.lines().map(line => without_padding(line)).join("\n") == expected
   }
 }
 
-test "every word and figure is where the model puts it" (draws: TypedDraws) {
+test "every word and figure is where the model puts it" (draws: TypedDraws, to_play: TypedDraws) {
   set_time_limit(120s)
-  expect_matches_model(draws)
+  expect_matches_model(draws, to_play)
 }
 
 // Generated values lean toward a few teams. Even draws, and few of them, make more groups and
 // splits.
-test "sparse leagues are reported as the model reports them" (seed: u32) {
-  set_time_limit(120s)
-  var generator = random.new(seed), draws = List<TypedDraw>()
-  for _ in 0..3 + generator.below(6) {
+fn even_draws(edit generator: random.Rng, count: Int) -> List<TypedDraw> {
+  var draws = List<TypedDraw>()
+  for _ in 0..count {
     draws.push(TypedDraw {
       draw: Draw {
         home: generator.below(7),
@@ -136,7 +148,15 @@ test "sparse leagues are reported as the model reports them" (seed: u32) {
     })
   }
 
-  expect_matches_model(draws)
+  draws
+}
+
+test "sparse leagues are reported as the model reports them" (seed: u32) {
+  set_time_limit(120s)
+  var generator = random.new(seed)
+  (game_count, fixture_count) = (3 + generator.below(6), generator.below(8))
+  draws = even_draws(edit generator, game_count)
+  expect_matches_model(draws, even_draws(edit generator, fixture_count))
 }
 
 test "teams that differ only by a flag don't link their opponents" {

@@ -1,6 +1,6 @@
 // Leagues for tests, written out or generated.
 import ./groups { Group }
-import ./scores { Result, Sheet }
+import ./scores { Fixture, Result, Sheet }
 
 // With few teams and low scores, ties, repeated games and separate groups all come up often.
 pub type TeamNumber = Int where 0 <= it <= 6
@@ -25,6 +25,11 @@ pub fn results_of(draws: [Draw]) -> List<Result> {
     away_score: draw.away_score,
     is_neutral: draw.is_neutral,
   })
+}
+
+pub fn fixtures_of(draws: [Draw]) -> List<Fixture> {
+  results_of(draws)
+    .map(game => Fixture { home: game.home, away: game.away, is_neutral: game.is_neutral })
 }
 
 // Reads lines that are separated by semicolons.
@@ -53,12 +58,13 @@ pub data TypedDraw { draw: Draw, home: Spelling, away: Spelling }
 pub type TypedDraws = List<TypedDraw> where it.size <= 14
 
 // Writes the scores as an organizer might, with team T3 as "Café's 3" in any of its spellings.
-pub fn csv_of(draws: [TypedDraw]) -> Text {
+pub fn csv_of(draws: [TypedDraw], is_played: Bool = true) -> Text {
   var csv = ""
   for typed in draws.filter(typed => typed.draw.home != typed.draw.away) {
     draw = typed.draw
-    csv += "{typed.home.typed} {draw.home},{draw.home_score},"
-    csv += "{typed.away.typed} {draw.away},{draw.away_score}"
+    points = [draw.home_score, draw.away_score].map(score => if is_played { "{score}" } else { "" })
+    csv += "{typed.home.typed} {draw.home},{points[0]},"
+    csv += "{typed.away.typed} {draw.away},{points[1]}"
     csv += if draw.is_neutral { ",neutral\n" } else { "\n" }
   }
 

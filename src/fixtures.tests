@@ -1,0 +1,37 @@
+import ./report { Precision }
+import ./samples { sheet_in }
+
+fn printed(lines: Str, precision: Precision = :rounded) -> Text {
+  report.text(sheet_in(lines), precision)
+}
+
+test "only the final margin is rounded" {
+  // The table shows +0.17 and -0.17.
+  expect printed("A,1,B,0; A,0,B,0; A,0,B,0; B,,A,").contains("  B v A  A by 0.33\n")
+}
+
+test "a margin that rounds to zero still names who's favored" {
+  lines = "A,,B,; A,0,B,1;" + "A,0,B,0;".repeat(199)
+  expect printed(lines).contains("  A v B  B by 0.01\n")
+  expect printed(lines + "A,0,B,0").contains("  A v B  B by less than 0.01\n")
+  expect printed(lines + "A,0,B,0", :exact).contains("  A v B  B by 1/201\n")
+}
+
+test "a margin may be larger than any score" {
+  most = Int.max_value()
+  expect printed("A,{most},B,0; B,{most},C,0; C,,A,").contains("A by 18446744073709551614.00\n")
+}
+
+test "a home advantage that one group reveals counts in another's fixtures" {
+  expect printed("A,2,B,0; B,2,A,0; C,1,D,0; D,,C,").contains("  D v C  D by 3.00\n")
+}
+
+test "repeats are counted under any spelling, with commas" {
+  expect printed("O'Neil,,Oak,; O’NEIL,,oak,;".repeat(500))
+    .contains("Still to play: 1,000 fixtures\n  O'Neil v Oak (1,000 times)  no prediction\n")
+}
+
+test "byes leave no trace, even in a spelling" {
+  lines = each("", "Ash,1,Elm,0", "Ash,1,Elm,0; Oak,,Ash,")
+  expect printed("{lines}; OAK,,Bye,; Bye,,OAK,; Yew,,bye,") == printed(lines)
+}
