@@ -1,4 +1,5 @@
 // Lists the fixtures against the league that the played games made, and predicts their margins.
+import graph
 import ./exact { Fraction }
 import ./fit { Fit }
 import ./groups { Group, Member }
@@ -81,4 +82,41 @@ pub fn Listing.margin(self, solved: Fit) -> Fraction? {
   }
 
   Fraction { numerator, denominator: solved.ratings.denominator }
+}
+
+// Whether the two teams have a fixture, either way round and at any venue.
+pub fn are_to_meet(listings: [Listing], a: Member, b: Member) -> Bool {
+  listings.any(listing => {
+    (home, away) = (listing.home.member, listing.away.member)
+    (home == a and away == b) or (home == b and away == a)
+  })
+}
+
+// Returns the teams that appear only in fixtures, in order of their names.
+pub fn unrated(listings: [Listing]) -> List<Team> {
+  var teams = Set<Team>()
+  for listing in listings {
+    if listing.home.member is none { teams.add(listing.home) }
+    if listing.away.member is none { teams.add(listing.away) }
+  }
+
+  teams.keys().sorted_by(team => team.key[..])
+}
+
+// Returns how many groups there will be once every fixture is played. Each unrated team starts as
+// a group of its own, which is numbered after the league's.
+pub fn groups_once_played(listings: [Listing], league: [Group]) -> Int {
+  var newcomers = Map<Text, Size>()
+  for at, team in unrated(listings) { newcomers[team.key] = league.size + at }
+
+  var linked = graph.UnionFind.new(), count = league.size + newcomers.size
+  for listing in listings {
+    if linked.union(listing.home.group(newcomers), listing.away.group(newcomers)) { count -= 1 }
+  }
+
+  count
+}
+
+fn Team.group(self, newcomers: Map<Text, Size>) -> Size {
+  @member?.group else newcomers.get(@key) else panic("every unrated team has a number")
 }

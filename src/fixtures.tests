@@ -35,3 +35,16 @@ test "byes leave no trace, even in a spelling" {
   lines = each("", "Ash,1,Elm,0", "Ash,1,Elm,0; Oak,,Ash,")
   expect printed("{lines}; OAK,,Bye,; Bye,,OAK,; Yew,,bye,") == printed(lines)
 }
+
+test "the best match is already a fixture either way round, at any venue" {
+  fixture = each("A,,C,", "c,,a,", "C,,A,,neutral")
+  games = each("A,1,B,0; B,1,C,0", "A,1,B,0; C,1,D,0")
+  expect printed("{games}; {fixture}").contains(".\n  It's already a fixture.\n\nStill to play")
+  expect not printed("{games}; A,,B,; B,,C,; A,,E,").contains("already")
+}
+
+test "the groups to come include unrated teams, and groups with no fixture" {
+  pairs = List.filled_by(999, number => "H{number},,V{number},").join(";")
+  expect printed("A,1,B,0; {pairs}").contains("the league will be in 1,000 groups.\n")
+  expect printed("A,1,B,0; C,1,D,0; A,,E,; E,,C,; B,,D,").contains("will be in 1 group.\n")
+}

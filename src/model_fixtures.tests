@@ -9,6 +9,10 @@ fn label(fixture: Fixture) -> Text {
   "{fixture.home} v {fixture.away}{if fixture.is_neutral { " (neutral)" } else { "" }}"
 }
 
+fn as_played(fixture: Fixture) -> Result {
+  Result { home: fixture.home, away: fixture.away, home_score: 0, away_score: 0, is_neutral: true }
+}
+
 fn prediction(fixture: Fixture, results: [Result], is_exact: Bool) -> Text {
   if not model.linked_to(results, fixture.home).has(fixture.away) { return "no prediction" }
   solved = model.solve(results)
@@ -32,7 +36,18 @@ pub fn lines_for(results: [Result], fixtures: [Fixture], is_exact: Bool) -> List
   listed =
     Set.of(fixtures).keys().sorted_by(each => (each.home[..], each.away[..], each.is_neutral))
 
+  suggested = model.best_match(results)
   var lines = List<Text>()
+  if fixtures.any(fixture => model.teams([as_played(fixture)]) == suggested) {
+    lines.push("It's already a fixture.")
+  }
+
+  season = results + fixtures.map(fixture => as_played(fixture))
+  unrated = model.teams(season).filter(team => not model.teams(results).has(team))
+  if unrated.size > 0 {
+    lines.extend(["", "No games yet, so not rated: {model_report.in_words(unrated)}"])
+  }
+
   lines.extend(["", "Still to play: {counted(fixtures.size, "fixture")}"])
   for fixture in listed {
     times = fixtures.count(other => other == fixture)
@@ -40,5 +55,7 @@ pub fn lines_for(results: [Result], fixtures: [Fixture], is_exact: Bool) -> List
     lines.push("{label(fixture)}{repeats} | {prediction(fixture, results, is_exact)}")
   }
 
+  group_count = model_report.groups_of(season).size
+  lines.push("Once these are played, the league will be in {counted(group_count, "group")}.")
   lines
 }

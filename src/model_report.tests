@@ -15,7 +15,7 @@ pub fn figure(number: Ratio, is_exact: Bool) -> Text {
   if hundredths == 0 { "0.00" } else { "{sign}{hundredths / 100}.{(hundredths % 100).zero_pad(2)}" }
 }
 
-fn groups_of(results: [Result]) -> List<List<Text>> {
+pub fn groups_of(results: [Result]) -> List<List<Text>> {
   var league = List<List<Text>>()
   for team in model.teams(results) { league.push_unique(model.linked_to(results, team)) }
   league.sorted_by(teams => -teams.size)
@@ -52,7 +52,7 @@ fn table_of(teams: [Text], results: [Result], solved: Solved, is_exact: Bool) ->
   lines
 }
 
-fn in_words(names: [Text]) -> Text {
+pub fn in_words(names: [Text]) -> Text {
   match names {
     [only] => only
     [first, second] => "{first} and {second}"

@@ -3,7 +3,7 @@ import unicode
 import ./exact { Fraction }
 import ./fit { Fit }
 import ./fixtures { Listing }
-import ./groups { Group }
+import ./groups { Group, Member }
 import ./next_match { Suggestion }
 import ./pivotal { Change, PivotalGame }
 import ./scores { Sheet }
@@ -184,6 +184,18 @@ fn best_match(suggestion: Suggestion, league: [Group]) -> Text {
   }
 }
 
+fn is_scheduled(suggestion: Suggestion, listings: [Listing]) -> Bool {
+  match suggestion {
+    :all_have_met => false
+    :weakest_link(pair) => fixtures.are_to_meet(
+      listings,
+      Member { group: 0, team: pair.first },
+      Member { group: 0, team: pair.second },
+    )
+    :join_groups(a, b) => fixtures.are_to_meet(listings, a, b)
+  }
+}
+
 fn matchup(listing: Listing) -> Text {
   teams = "{listing.home.name} v {listing.away.name}"
   if listing.is_neutral { "{teams} (neutral)" } else { teams }
@@ -204,8 +216,10 @@ fn still_to_play(listings: [Listing], solved: Fit, precision: Precision) -> Text
     ["", matchup(listing) + repeats, prediction(listing, solved, precision)]
   })
 
+  group_count = fixtures.groups_once_played(listings, solved.league)
   "Still to play: {listings.sum(listing => listing.copies).with_noun("fixture")}\n"
     + unicode.format_table(cells, [])
+    + "Once these are played, the league will be in {group_count.with_noun("group")}.\n"
 }
 
 // All that the report has to say.
@@ -258,9 +272,19 @@ fn Findings.on_games(self, precision: Precision) -> Text {
   @sections(precision).join("\n")
 }
 
+// This follows the report of the games, so its first line can add to the best match's section.
 fn Findings.on_fixtures(self, precision: Precision) -> Text {
   if @listings.is_empty() { return "" }
-  "\n" + still_to_play(@listings, @solved, precision)
+
+  var output = ""
+  if is_scheduled(@suggestion, @listings) { output += "  It's already a fixture.\n" }
+
+  unrated = fixtures.unrated(@listings).map(team => team.name)
+  if not unrated.is_empty() {
+    output += "\nNo games yet, so not rated: {listed(unrated)}\n"
+  }
+
+  output + "\n" + still_to_play(@listings, @solved, precision)
 }
 
 fn in_order(sheet: Sheet) -> Sheet {
