@@ -1,5 +1,5 @@
 // What the report says about fixtures, from the ticket's words and with none of the program's code.
-import ./model { ratio }
+import ./model { Ratio, ratio }
 import ./model_report
 import ./scores { Fixture, Result }
 
@@ -30,6 +30,40 @@ fn prediction(fixture: Fixture, results: [Result], is_exact: Bool) -> Text {
   "{winner} by {model_report.figure(lead, is_exact)[1..]}"
 }
 
+// Returns the gaps that playing the fixture would leave between teams that aren't linked now.
+fn new_gaps(fixture: Fixture, results: [Result]) -> List<Ratio> {
+  (near, far) = (model.linked_to(results, fixture.home), model.linked_to(results, fixture.away))
+  if near == far { return [] }
+  near.flat_map(a => far.map(b => model.gap(results + [as_played(fixture)], a, b)))
+}
+
+fn total(gaps: [Ratio]) -> Ratio {
+  if gaps.is_empty() { ratio(0, 1) } else { gaps[0].plus(total(gaps[1..])) }
+}
+
+fn advice(listed: [Fixture], results: [Result]) -> List<Text> {
+  most =
+    listed.map(fixture => new_gaps(fixture, results).size).max() else panic("there's a fixture")
+  if most == 0 {
+    gaps = listed.map(fixture => model.gap(results, fixture.home, fixture.away))
+    widest =
+      gaps.find_where(gap => not gaps.any(other => other.exceeds(gap))) else panic("one is widest")
+    return [
+      "Best fixture to play next: {label(listed[widest])}",
+      "No fixture's teams are more weakly linked.",
+    ]
+  }
+
+  equals = listed.filter(fixture => new_gaps(fixture, results).size == most)
+  totals = equals.map(fixture => total(new_gaps(fixture, results)))
+  least =
+    totals.find_where(sum => not totals.any(other => sum.exceeds(other))) else panic("one is least")
+  [
+    "Best fixture to play next: {label(equals[least])}",
+    "It lets {counted(most, "more pair")} of teams be compared.",
+  ]
+}
+
 // Returns the lines that follow the report of the played games.
 pub fn lines_for(results: [Result], fixtures: [Fixture], is_exact: Bool) -> List<Text> {
   if fixtures.is_empty() { return [] }
@@ -57,5 +91,6 @@ pub fn lines_for(results: [Result], fixtures: [Fixture], is_exact: Bool) -> List
 
   group_count = model_report.groups_of(season).size
   lines.push("Once these are played, the league will be in {counted(group_count, "group")}.")
-  lines
+  lines.push("")
+  lines + advice(listed, results)
 }

@@ -17,8 +17,16 @@ pub type Suggestion =
   | all_have_met
 
 // Returns the gap, times the inverse's determinant.
-fn gap(inverse: Inverse, a: Size, b: Size) -> Integer {
+pub fn gap(inverse: Inverse, a: Size, b: Size) -> Integer {
   inverse.at(a, a).add(inverse.at(b, b)).sub(inverse.at(a, b).mul_int(2))
+}
+
+// Returns a team's average gap to the teams of its group, including itself.
+pub fn average_gap(inverse: Inverse, team: Size, group_size: Size) -> Fraction {
+  Fraction {
+    numerator: exact.sum(List.filled_by(group_size, other => gap(inverse, team, other))),
+    denominator: inverse.determinant.mul_int(group_size),
+  }
 }
 
 pub spec fn have_met(group: Group, a: Int, b: Int) -> Bool {
@@ -105,10 +113,7 @@ fn candidates(group: Group, at: Size, inverse: Inverse) -> List<Candidate> {
   List.filled_by(size, team => Candidate {
     member: Member { group: at, team },
     group_size: size,
-    average_gap: Fraction {
-      numerator: exact.sum(List.filled_by(size, other => gap(inverse, team, other))),
-      denominator: inverse.determinant.mul_int(size),
-    },
+    average_gap: average_gap(inverse, team, size),
     key: scores.team_key(group.teams[team]),
   })
 }

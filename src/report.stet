@@ -4,6 +4,7 @@ import ./exact { Fraction }
 import ./fit { Fit }
 import ./fixtures { Listing }
 import ./groups { Group, Member }
+import ./next_fixture { Choice }
 import ./next_match { Suggestion }
 import ./pivotal { Change, PivotalGame }
 import ./scores { Sheet }
@@ -222,12 +223,22 @@ fn still_to_play(listings: [Listing], solved: Fit, precision: Precision) -> Text
     + "Once these are played, the league will be in {group_count.with_noun("group")}.\n"
 }
 
+fn best_fixture(choice: Choice) -> Text {
+  heading = "Best fixture to play next: {matchup(choice.listing)}\n"
+  if choice.new_pairs == 0 {
+    return heading + "  No fixture's teams are more weakly linked.\n"
+  }
+
+  heading + "  It lets {choice.new_pairs.with_noun("more pair")} of teams be compared.\n"
+}
+
 // All that the report has to say.
 type Findings {
   solved: Fit,
   pivotal: List<PivotalGame>,
   suggestion: Suggestion,
   listings: List<Listing>,
+  choice: Choice?,  // It's none if there are no fixtures.
 }
 
 // If no games have been played, the league has no groups.
@@ -239,6 +250,7 @@ fn Findings.of(sheet: Sheet) -> Findings {
   solutions = List.filled_by(league.size, at => Solution(league[at], inverses[at]))
   solved =
     Fit.checked(league, solver.combine(solutions)) else panic("the solver finds the best fit")
+  listings = fixtures.list(sheet.fixtures, solved.league)
   Findings {
     pivotal: pivotal.find(solved, inverses, solutions),
     suggestion: if solved.league.is_empty() {
@@ -246,7 +258,8 @@ fn Findings.of(sheet: Sheet) -> Findings {
     } else {
       next_match.suggest(solved.league, inverses)
     },
-    listings: fixtures.list(sheet.fixtures, solved.league),
+    choice: next_fixture.choose(listings, solved.league, inverses),
+    listings,
     solved,
   }
 }
@@ -274,7 +287,7 @@ fn Findings.on_games(self, precision: Precision) -> Text {
 
 // This follows the report of the games, so its first line can add to the best match's section.
 fn Findings.on_fixtures(self, precision: Precision) -> Text {
-  if @listings.is_empty() { return "" }
+  choice = @choice else return ""
 
   var output = ""
   if is_scheduled(@suggestion, @listings) { output += "  It's already a fixture.\n" }
@@ -284,7 +297,7 @@ fn Findings.on_fixtures(self, precision: Precision) -> Text {
     output += "\nNo games yet, so not rated: {listed(unrated)}\n"
   }
 
-  output + "\n" + still_to_play(@listings, @solved, precision)
+  output + "\n{still_to_play(@listings, @solved, precision)}\n{best_fixture(choice)}"
 }
 
 fn in_order(sheet: Sheet) -> Sheet {

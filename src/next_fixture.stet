@@ -1,0 +1,67 @@
+// Picks the fixture that would best connect the league, by the gaps that next_match describes.
+import ./exact { Fraction }
+import ./fixtures { Listing, Team }
+import ./groups { Group }
+import ./matrix { Inverse }
+import ./next_match
+
+// `new_pairs` is how many more pairs of teams could be compared, so it's 0 within a group.
+pub data Choice { listing: Listing, new_pairs: Int }
+
+// Within a group, `gap` is the one between the fixture's teams. Between two groups, it's the sum of
+// each team's average gap in its own. The new pairs' average gap would be one more than that, so of
+// two fixtures with as many new pairs, the one with the smaller sum leaves the smaller total.
+type Merit { new_pairs: Int, gap: Fraction }
+
+fn Merit.exceeds(self, other: Merit) -> Bool {
+  if @new_pairs != other.new_pairs { return @new_pairs > other.new_pairs }
+  order = @gap.compare(other.gap)
+  if @new_pairs == 0 { order > 0 } else { order < 0 }
+}
+
+// An unrated team counts as a group of one.
+fn group_size(team: Team, league: [Group]) -> Int {
+  if team.member is some(member) { league[member.group].teams.size } else { 1 }
+}
+
+fn average_gap(team: Team, averages: [List<Fraction>]) -> Fraction {
+  if team.member is some(member) { averages[member.group][member.team] } else { Fraction.zero() }
+}
+
+fn Merit.of(
+  listing: Listing,
+  league: [Group],
+  inverses: [Inverse],
+  averages: [List<Fraction>],
+) -> Merit {
+  if listing.home.member is some(home)
+      and listing.away.member is some(away)
+      and home.group == away.group {
+    inverse = inverses[home.group]
+    numerator = next_match.gap(inverse, home.team, away.team)
+    return Merit { new_pairs: 0, gap: Fraction { numerator, denominator: inverse.determinant } }
+  }
+
+  Merit {
+    new_pairs: group_size(listing.home, league) * group_size(listing.away, league),
+    gap: average_gap(listing.home, averages).add(average_gap(listing.away, averages)),
+  }
+}
+
+// Returns the first listed if several tie. `inverses` has an item for each of the league's groups.
+pub fn choose(listings: [Listing], league: [Group], inverses: [Inverse]) -> Choice? {
+  if listings.is_empty() { return none }
+
+  averages = List.filled_by(league.size, at => {
+    size = league[at].teams.size
+    List.filled_by(size, team => next_match.average_gap(inverses[at], team, size))
+  })
+
+  merits = listings.map(listing => Merit.of(listing, league, inverses, averages))
+  var best = 0
+  for at, merit in merits {
+    if merit.exceeds(merits[best]) { best = at }
+  }
+
+  Choice { listing: listings[best], new_pairs: merits[best].new_pairs }
+}
