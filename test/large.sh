@@ -46,3 +46,38 @@ diff listed changed
 
 league 20 100000 5 | "$PROGRAM" > out
 grep -q '^20 teams, 100,000 games' out
+
+# Prints fixtures, which are other games than the first 3,000, with their scores left blank.
+fixtures() { league "$1" $((3000 + $2)) 0 | awk -F, 'NR > 3000 { print $1 ",," $3 "," }'; }
+
+# With no noise, each prediction is the true margin, and the list accounts for every fixture.
+fixtures 151 3000 > to_play.csv
+cat to_play.csv clean.csv | "$PROGRAM" --exact > out
+grep -q '^Still to play: 3,000 fixtures$' out
+awk -F, '{
+  margin = substr($1, 2) + 3 - substr($3, 2)
+  print $1, "v", $3, (margin > 0 ? $1 " by " margin : margin < 0 ? $3 " by " (-margin) : "level")
+}' to_play.csv | sort > expected
+awk '/^  T[0-9]+ v / {
+  copies = $5 == "times)" ? substr($4, 2) : 1
+  sub(/\([0-9]+ times\)/, "")
+  $1 = $1
+  while (copies-- > 0) print
+}' out | sort | diff expected -
+
+# 3,000 fixtures at most double the time of the rounded report. Other work on the machine can slow
+# any one run, so the quickest of three are compared.
+microseconds() {
+  start=$(date +%s%N)
+  "$PROGRAM" "$1.csv" > "$1.out"
+  echo $((($(date +%s%N) - start) / 1000))
+}
+
+league 200 3000 5 > played.csv
+fixtures 200 3000 | cat played.csv - > season.csv
+for _ in 1 2 3; do
+  microseconds played >> played.times
+  microseconds season >> season.times
+done
+[ "$(sort -n season.times | head -1)" -le $((2 * $(sort -n played.times | head -1))) ]
+head -c "$(wc -c < played.out)" season.out | cmp - played.out
