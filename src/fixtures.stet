@@ -3,7 +3,7 @@ import graph
 import ./exact { Fraction }
 import ./fit { Fit }
 import ./groups { Group, Member }
-import ./scores { Fixture, team_key }
+import ./scores { Fixture, Sheet, team_key }
 
 // `member` is none for a team that has no games, and so no rating.
 pub data Team { name: Text, key: Text, member: Member? }
@@ -11,7 +11,31 @@ pub data Team { name: Text, key: Text, member: Member? }
 // A line of the list. `copies` is how many times the fixture was entered, under any spelling.
 pub data Listing { home: Team, away: Team, is_neutral: Bool, copies: Int }
 
+// The team with this key has this place in the league.
+pub spec fn is_at(league: [Group], member: Member, key: Str) -> Bool {
+  groups.is_member(league, member) and team_key(league[member.group].teams[member.team]) == key
+}
+
+pub spec fn has_team(group: Group, key: Str) -> Bool {
+  any name in group.teams { team_key(name) == key }
+}
+
+// A team that has played has its place and its name in the league, and any other has no place.
+pub spec fn Team.is_placed(self, league: [Group]) -> Bool {
+  team_key(@name) == @key
+    and if @member is some(member) {
+      is_at(league, member, @key) and @name == league[member.group].teams[member.team]
+    } else {
+      every group in league { not has_team(group, @key) }
+    }
+}
+
 fn members_by_key(league: [Group]) -> Map<Text, Member> {
+  claim every key, member in result { is_at(league, member, key) }
+  claim every group in league {
+    every name in group.teams { result.has(team_key(name)) }
+  }
+
   var members = Map<Text, Member>()
   for at, group in league {
     for team, name in group.teams { members[team_key(name)] = Member { group: at, team } }
@@ -50,15 +74,65 @@ fn by_keys(fixture: Fixture) -> Fixture {
   Fixture { ..fixture, home: team_key(fixture.home), away: team_key(fixture.away) }
 }
 
+spec fn is_keyed_as(fixture: Fixture, keyed: Fixture) -> Bool {
+  team_key(fixture.home) == keyed.home
+    and team_key(fixture.away) == keyed.away
+    and fixture.is_neutral == keyed.is_neutral
+}
+
 // Returns each different fixture once, by its teams' keys and in their order, with its count.
 fn tally(fixtures: [Fixture]) -> List<(Fixture, Int)> {
+  claim result.all_distinct(((keyed, _)) => keyed)
+  claim result.sum(((_, copies)) => copies) == fixtures.size
+  claim every (keyed, copies) in result {
+    copies > 0 and copies == fixtures.count(fixture => is_keyed_as(fixture, keyed))
+  }
+
+  claim every fixture in fixtures {
+    if by_keys(fixture) returns own {
+      any (keyed, _) in result { keyed == own }
+    }
+  }
+
   var counts = Map<Fixture, Int>()
-  for fixture in fixtures { counts.increment(by_keys(fixture)) }
+  for done, fixture in fixtures {
+    invariant every keyed: Fixture {
+      (counts.get(keyed) else 0) == fixtures[..done].count(each => is_keyed_as(each, keyed))
+    }
+
+    invariant every _, copies in counts { copies > 0 }
+    invariant counts.values().sum() == done
+    invariant every each in fixtures[..done] { counts.has(by_keys(each)) }
+
+    counts.increment(by_keys(fixture))
+  }
+
   counts.map((keyed, copies) => (keyed, copies)).sorted()
+}
+
+pub spec fn Listing.stands_for(self, fixture: Fixture) -> Bool {
+  is_keyed_as(fixture, Fixture { home: @home.key, away: @away.key, is_neutral: @is_neutral })
 }
 
 // Returns the fixtures in order of home name, then away name, with neutral last.
 pub fn list(fixtures: [Fixture], league: [Group]) -> List<Listing> {
+  // Every fixture is on just one line, and each line counts just the fixtures that it stands for.
+  claim every fixture in fixtures {
+    if by_keys(fixture) returns _ {
+      any listing in result { listing.stands_for(fixture) }
+    }
+  }
+
+  claim result.all_distinct(listing => (listing.home.key, listing.away.key, listing.is_neutral))
+  claim every listing in result {
+    listing.copies > 0 and listing.copies == fixtures.count(fixture => listing.stands_for(fixture))
+  }
+
+  claim result.sum(listing => listing.copies) == fixtures.size
+  claim every listing in result {
+    listing.home.is_placed(league) and listing.away.is_placed(league)
+  }
+
   members = members_by_key(league)
   spellings = spellings_in(fixtures)
   tally(fixtures).map(((keyed, copies)) => Listing {
@@ -71,6 +145,19 @@ pub fn list(fixtures: [Fixture], league: [Group]) -> List<Listing> {
 
 // Returns the home team's predicted margin, or none if no chain of played games links the teams.
 pub fn Listing.margin(self, solved: Fit) -> Fraction? {
+  claim if @home.member is some(host)
+      and @away.member is some(guest)
+      and host.group == guest.group {
+    result is some(margin)
+      and margin.denominator == solved.ratings.denominator
+      and margin.numerator.value()
+        == fit.rating(solved.ratings, host.group, host.team)
+          - fit.rating(solved.ratings, guest.group, guest.team)
+          + if @is_neutral { 0 } else { fit.advantage(solved.ratings) }
+  } else {
+    result is none
+  }
+
   home = try @home.member
   away = try @away.member
   if home.group != away.group { return none }
@@ -82,6 +169,32 @@ pub fn Listing.margin(self, solved: Fit) -> Fraction? {
   }
 
   Fraction { numerator, denominator: solved.ratings.denominator }
+}
+
+// Teams that no chain of played games links are never compared, and those that one links always
+// are.
+pub proof fn predicted_just_if_linked(sheet: Sheet, solved: Fit, listing: Listing) {
+  require solved.league == groups.league_of(sheet.results)
+  require list(sheet.fixtures, solved.league).has(listing)
+  claim if listing.margin(solved) returns margin {
+    (margin is not none) == any group in solved.league {
+      has_team(group, listing.home.key) and has_team(group, listing.away.key)
+    }
+  }
+
+  prove listing.home.is_placed(solved.league) and listing.away.is_placed(solved.league)
+  prove every at in 0..solved.league.size {
+    has_team(solved.league[at], listing.home.key) == (listing.home.member?.group == at)
+      and has_team(solved.league[at], listing.away.key) == (listing.away.member?.group == at)
+  } by {
+    is_only_in_own_group(sheet, solved.league, listing.home, at)
+    is_only_in_own_group(sheet, solved.league, listing.away, at)
+  }
+}
+
+proof fn is_only_in_own_group(sheet: Sheet, league: [Group], team: Team, at: Int) {
+  require league == groups.league_of(sheet.results), team.is_placed(league), 0 <= at < league.size
+  claim has_team(league[at], team.key) == (team.member?.group == at)
 }
 
 // Whether the two teams have a fixture, either way round and at any venue.

@@ -128,6 +128,8 @@ fn take_group(edit waiting: List<Result>) -> Group {
 
 // Returns the groups, with the largest first, and those of one size in order of their first names.
 pub fn split(results: [Result]) -> List<Group> {
+  claim result.is_empty() == results.is_empty()
+
   // The groups hold each game exactly as often as it was entered.
   claim every entered: Result {
     result.sum(group => group.times_played(entered)) == results.count_of(entered)
@@ -181,6 +183,8 @@ pub spec fn all_games(league: [Group]) -> [Result] {
 
 // Returns the groups for results as they were read, in which a team may have several spellings.
 pub fn league_of(results: [Result]) -> List<Group> {
+  claim result.is_empty() == results.is_empty()
+
   // The groups hold each game exactly as often as it was entered, under any spelling.
   claim every entered: Result {
     all_games(result).count(game => scores.is_same_game(game, entered))

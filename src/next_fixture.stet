@@ -49,8 +49,8 @@ fn Merit.of(
 }
 
 // Returns the first listed if several tie. `inverses` has an item for each of the league's groups.
-pub fn choose(listings: [Listing], league: [Group], inverses: [Inverse]) -> Choice? {
-  if listings.is_empty() { return none }
+pub fn choose(listings: [Listing], league: [Group], inverses: [Inverse]) -> Choice {
+  require listings.size > 0
 
   averages = List.filled_by(league.size, at => {
     size = league[at].teams.size

@@ -4,10 +4,11 @@ import ./exact { Fraction }
 import ./fit { Fit }
 import ./fixtures { Listing }
 import ./groups { Group, Member }
+import ./matrix { Inverse }
 import ./next_fixture { Choice }
 import ./next_match { Suggestion }
 import ./pivotal { Change, PivotalGame }
-import ./scores { Sheet }
+import ./scores { Fixture, Result, Sheet }
 import ./solver { Solution }
 import ./standings { Standing }
 
@@ -232,25 +233,23 @@ fn best_fixture(choice: Choice) -> Text {
   heading + "  It lets {choice.new_pairs.with_noun("more pair")} of teams be compared.\n"
 }
 
-// All that the report has to say.
+// All that the played games show.
 type Findings {
   solved: Fit,
   pivotal: List<PivotalGame>,
   suggestion: Suggestion,
-  listings: List<Listing>,
-  choice: Choice?,  // It's none if there are no fixtures.
+  inverses: List<Inverse>,
 }
 
-// If no games have been played, the league has no groups.
-fn Findings.of(sheet: Sheet) -> Findings {
-  claim result.solved.league == groups.league_of(sheet.results)
+fn Findings.of(results: [Result]) -> Findings {
+  claim result.solved.league == groups.league_of(results)
+  claim result.solved.league.is_empty() == results.is_empty()
 
-  league = groups.league_of(sheet.results)
+  league = groups.league_of(results)
   inverses = league.map(group => solver.invert_schedule(group))
   solutions = List.filled_by(league.size, at => Solution(league[at], inverses[at]))
   solved =
     Fit.checked(league, solver.combine(solutions)) else panic("the solver finds the best fit")
-  listings = fixtures.list(sheet.fixtures, solved.league)
   Findings {
     pivotal: pivotal.find(solved, inverses, solutions),
     suggestion: if solved.league.is_empty() {
@@ -258,9 +257,8 @@ fn Findings.of(sheet: Sheet) -> Findings {
     } else {
       next_match.suggest(solved.league, inverses)
     },
-    choice: next_fixture.choose(listings, solved.league, inverses),
-    listings,
     solved,
+    inverses,
   }
 }
 
@@ -278,6 +276,8 @@ fn Findings.sections(self, precision: Precision) -> List<Text> {
 }
 
 fn Findings.on_games(self, precision: Precision) -> Text {
+  claim @solved.league.is_empty() or result.bytes == @sections(precision).join("\n")
+
   if @solved.league.is_empty() {
     return "No games have been played, so there's nothing to rate.\n"
   }
@@ -286,38 +286,54 @@ fn Findings.on_games(self, precision: Precision) -> Text {
 }
 
 // This follows the report of the games, so its first line can add to the best match's section.
-fn Findings.on_fixtures(self, precision: Precision) -> Text {
-  choice = @choice else return ""
+fn Findings.on_fixtures(self, to_play: [Fixture], precision: Precision) -> Text {
+  claim if to_play.is_empty() { result.is_empty() }
 
+  if to_play.is_empty() { return "" }
+  listings = fixtures.list(to_play, @solved.league)
   var output = ""
-  if is_scheduled(@suggestion, @listings) { output += "  It's already a fixture.\n" }
+  if is_scheduled(@suggestion, listings) { output += "  It's already a fixture.\n" }
 
-  unrated = fixtures.unrated(@listings).map(team => team.name)
+  unrated = fixtures.unrated(listings).map(team => team.name)
   if not unrated.is_empty() {
     output += "\nNo games yet, so not rated: {listed(unrated)}\n"
   }
 
-  output + "\n{still_to_play(@listings, @solved, precision)}\n{best_fixture(choice)}"
-}
-
-fn in_order(sheet: Sheet) -> Sheet {
-  Sheet { results: sheet.results.sorted(), fixtures: sheet.fixtures.sorted() }
+  choice = next_fixture.choose(listings, @solved.league, @inverses)
+  output + "\n{still_to_play(listings, @solved, precision)}\n{best_fixture(choice)}"
 }
 
 // Returns everything that the command prints. The lines are sorted first, so that nothing after
 // that can depend on their order.
 pub fn text(sheet: Sheet, precision: Precision) -> Text {
-  claim sheet.results.is_empty()
-    or result.bytes
-      == Findings.of(in_order(sheet)).sections(precision).join("\n")
-        + Findings.of(in_order(sheet)).on_fixtures(precision).bytes
+  claim result.bytes
+    == Findings.of(sheet.results.sorted()).on_games(precision).bytes
+      + Findings.of(sheet.results.sorted()).on_fixtures(sheet.fixtures.sorted(), precision).bytes
 
-  findings = Findings.of(in_order(sheet))
-  findings.on_games(precision) + findings.on_fixtures(precision)
+  findings = Findings.of(sheet.results.sorted())
+  findings.on_games(precision) + findings.on_fixtures(sheet.fixtures.sorted(), precision)
 }
 
 pub proof fn order_is_ignored(sheet: Sheet, shuffled: Sheet, precision: Precision) {
   require is_permutation(sheet.results, shuffled.results)
   require is_permutation(sheet.fixtures, shuffled.fixtures)
   claim text(sheet, precision) == text(shuffled, precision)
+}
+
+// A fixture never counts as a game: the report begins with that of the played games alone.
+pub proof fn fixtures_only_add(sheet: Sheet, trimmed: Sheet, precision: Precision) {
+  require trimmed.results == sheet.results, trimmed.fixtures.is_empty()
+  claim if text(trimmed, precision) returns opening and text(sheet, precision) returns whole {
+    opening.bytes.is_prefix_of(whole.bytes)
+  }
+
+  prove trimmed.fixtures.sorted().is_empty()
+  prove trimmed.results.sorted() == sheet.results.sorted()
+  prove if text(trimmed, precision) returns opening {
+    opening.bytes == Findings.of(sheet.results.sorted()).on_games(precision).bytes
+  }
+
+  prove if text(sheet, precision) returns whole {
+    Findings.of(sheet.results.sorted()).on_games(precision).bytes.is_prefix_of(whole.bytes)
+  }
 }
