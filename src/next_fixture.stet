@@ -34,6 +34,8 @@ fn Merit.of(
   inverses: [Inverse],
   averages: [List<Fraction>],
 ) -> Merit {
+  claim result.new_pairs == pairs_joined(listing, league)
+
   if listing.home.member is some(home)
       and listing.away.member is some(away)
       and home.group == away.group {
@@ -48,9 +50,27 @@ fn Merit.of(
   }
 }
 
+// The size of the team's group, if it has one in this league.
+spec fn linked_count(team: Team, league: [Group]) -> Int {
+  if team.member is some(member) and league.get(member.group) is some(group) {
+    group.teams.size
+  } else {
+    1
+  }
+}
+
+pub spec fn pairs_joined(listing: Listing, league: [Group]) -> Int {
+  if listing.home.member is some(home) and listing.away.member?.group == home.group { return 0 }
+  linked_count(listing.home, league) * linked_count(listing.away, league)
+}
+
 // Returns the first listed if several tie. `inverses` has an item for each of the league's groups.
 pub fn choose(listings: [Listing], league: [Group], inverses: [Inverse]) -> Choice {
   require listings.size > 0
+
+  // It's one of the fixtures, and no other would let more pairs be compared.
+  claim listings.has(result.listing) and result.new_pairs == pairs_joined(result.listing, league)
+  claim every other in listings { pairs_joined(other, league) <= result.new_pairs }
 
   averages = List.filled_by(league.size, at => {
     size = league[at].teams.size
@@ -60,6 +80,8 @@ pub fn choose(listings: [Listing], league: [Group], inverses: [Inverse]) -> Choi
   merits = listings.map(listing => Merit.of(listing, league, inverses, averages))
   var best = 0
   for at, merit in merits {
+    invariant every done in 0..at { merits[done].new_pairs <= merits[best].new_pairs }
+
     if merit.exceeds(merits[best]) { best = at }
   }
 
