@@ -2,7 +2,8 @@
 
 Rates the teams of an unfinished league from their score margins, in exact fractions. It prints the
 table, the single games whose removal would change the leader, and the unplayed match that would
-best connect the league. Teams with no chain of games between them get separate tables.
+best connect the league. Teams with no chain of games between them get separate tables. If the
+sheet lists the games still to play, it predicts their margins and says which is best to play next.
 
 ## Running it
 
@@ -57,7 +58,47 @@ For those, it prints:
 It exits with 1 for a mistake in the scores, 2 for a wrong option or a file that it can't read, and
 3 if it couldn't write the report. If the reader of a pipe goes away, it stops quietly with 141. On
 four cores, 200 teams with 3,000 games take about a second, and 600 teams with 4,000 games take
-about 45 seconds.
+about 45 seconds. Adding 3,000 fixtures to the first takes less than a tenth of a second more.
+
+## Fixtures and byes
+
+A line with both scores blank is a fixture, so the sheet can hold the whole season. One blank score
+is a mistake. A fixture with `Bye` on either side, under any spelling, is skipped. Leave a bye's
+scores blank, or it's a game against a team called Bye.
+
+    Otters, , Herons,
+    Moles, , Foxes, , neutral
+    Wrens, , Otters,
+    Swifts, , Larks,
+    Swifts, , Larks,
+    Badgers, , Bye,
+
+With those lines added, the report above is unchanged as far as its best match, and then goes on:
+
+    Best match to add: Otters v Wrens
+      It joins groups 1 and 2, so 15 more pairs of teams could be compared.
+      It's already a fixture.
+
+    No games yet, so not rated: Larks
+
+    Still to play: 5 fixtures
+      Moles v Foxes (neutral)   Foxes by 1.26
+      Otters v Herons           Otters by 1.36
+      Swifts v Larks (2 times)  no prediction
+      Wrens v Otters            no prediction
+    Once these are played, the league will be in 1 group.
+
+    Best fixture to play next: Wrens v Otters
+      It lets 15 more pairs of teams be compared.
+
+A prediction is the home team's rating, minus the away team's, plus any home advantage unless the
+venue is neutral. It's `level` only if it's exactly zero, and there's none unless a chain of played
+games links the teams. **Early predictions are rough.** With few games played, one odd score can
+move a rating or the home advantage a long way.
+
+The best fixture is the one to keep if pitches are short. It's the one that lets the most pairs of
+teams be compared, with an unrated team as a group of one. If no fixture joins two groups, it's the
+one whose teams are most weakly linked, whether or not they've met.
 
 ## Which names are one team
 
@@ -71,7 +112,8 @@ These differences are ignored, both in telling teams apart and in putting them i
 
 Any other difference makes another team, with no warning. So `St Mary’s` is `St Mary's`, but
 `St Marys` isn't, and `IŞIK` isn't `Işık`. A team is shown by its commonest spelling as it was
-typed, or the first in byte order if they tie.
+typed, or the first in byte order if they tie. Only its played games count toward that, or its
+fixtures if it has no games.
 
 Text direction marks, which can come with pasted text, are ignored wherever they are in the scores,
 and are never printed. They are U+061C, U+200E, U+200F, U+202A to U+202E, and U+2066 to U+2069.
@@ -93,7 +135,7 @@ as a return match. One loop is enough, so early in a season the figure can be fa
 
 The proofs begin once the scores have been read, and hold whenever a report is printed. Reading the
 scores is only tested, and so is deciding which spellings are one team. So is every printed line
-outside the tables, including the home advantage, the games listed and the best match.
+outside the tables, including the home advantage, the games listed, the best match and the fixtures.
 
 Proved:
 
@@ -107,7 +149,7 @@ Proved:
   name and figure under its own heading. Putting a figure in lowest terms keeps its value, and
   rounding finds the nearest hundredth. Writing a figure's sign and digits, turning the cells into
   lines of text, and the groups' titles are only tested.
-- **Order.** Reordering the results doesn't change the report.
+- **Order.** Reordering the games and the fixtures doesn't change the report.
 - **Games that would change a leader.** The present leaders are just the teams that the tables rank
   first. The search of a group tries every one of its games. Given the ratings without a game, and
   the parts that a group would be in, a change is found just if the leaders differ. Working out
@@ -116,6 +158,16 @@ Proved:
 - **The best match.** With one group, the match found is between two different teams that haven't
   met, and there's none just if every two have met. With several, it's between a team from each of
   the two largest. That it's the best such pair is only tested.
+- **Fixtures aren't games.** The report begins with exactly what the played games alone would give.
+- **The list of fixtures.** Each fixture that was read is in just one entry, and an entry counts
+  just its own repeats. A rated team has the name that its table gives it. Skipping byes, the list's
+  order, the list of unrated teams and their spellings, the count of groups to come and "It's
+  already a fixture" are only tested.
+- **Predictions.** A fixture has a margin just if its teams are in one group. It's exactly the
+  difference of their ratings, plus any home advantage unless it's neutral. Putting it into words,
+  including who's favored, is only tested.
+- **The best fixture.** It's one of those listed, and none would let more pairs be compared. The
+  choice among equals, including the most weakly linked, is only tested.
 
 Checked on every run, which stops with no table if the check fails. It's proved that an answer which
 passes the check has these properties. That the solver's answer always passes is only tested.
@@ -125,8 +177,9 @@ passes the check has these properties. That the solver's answer always passes is
   is given, no other home advantage fits as well.
 
 The tests compare the whole report, apart from its padding, with that of a slow model that solves
-the textbook's equations and deletes each game in turn. They use generated leagues of up to 7 teams
-and 14 games, in mixed spellings, with all four apostrophes. Other tests try names that look alike,
-direction marks, stray quotes and joined files. The remaining mistakes in the scores, and the
-padding, are tested on examples. The scripts in test/ run the built program on the example above, on
-large leagues, and for exit codes 0 to 3.
+the textbook's equations and deletes each game in turn. They use generated leagues of up to 7 teams,
+14 games and 14 fixtures, in mixed spellings, with all four apostrophes. Other tests try names that
+look alike, direction marks, stray quotes and joined files. Byes, the remaining mistakes in the
+scores, and the padding are tested on examples. The scripts in test/ run the built program on the
+examples above, on large leagues, and for exit codes 0 to 3. They also check that 3,000 fixtures at
+most double the time for 200 teams with 3,000 games.

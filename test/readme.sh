@@ -45,3 +45,9 @@ round() {
 
 round expected > expected_words
 round exact | diff expected_words -
+
+# With the fixtures added, the report is the same as far as the best match.
+block_after 'A line with both scores blank' > fixtures.csv
+block_after 'With those lines added' > ending
+cat examples/league.csv fixtures.csv | out/ratings > season
+sed '/^Best match to add/,$d' expected | cat - ending | diff - season
