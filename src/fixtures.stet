@@ -182,7 +182,6 @@ pub proof fn predicted_just_if_linked(sheet: Sheet, solved: Fit, listing: Listin
     }
   }
 
-  prove listing.home.is_placed(solved.league) and listing.away.is_placed(solved.league)
   prove every at in 0..solved.league.size {
     has_team(solved.league[at], listing.home.key) == (listing.home.member?.group == at)
       and has_team(solved.league[at], listing.away.key) == (listing.away.member?.group == at)

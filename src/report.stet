@@ -326,14 +326,4 @@ pub proof fn fixtures_only_add(sheet: Sheet, trimmed: Sheet, precision: Precisio
   claim if text(trimmed, precision) returns opening and text(sheet, precision) returns whole {
     opening.bytes.is_prefix_of(whole.bytes)
   }
-
-  prove trimmed.fixtures.sorted().is_empty()
-  prove trimmed.results.sorted() == sheet.results.sorted()
-  prove if text(trimmed, precision) returns opening {
-    opening.bytes == Findings.of(sheet.results.sorted()).on_games(precision).bytes
-  }
-
-  prove if text(sheet, precision) returns whole {
-    Findings.of(sheet.results.sorted()).on_games(precision).bytes.is_prefix_of(whole.bytes)
-  }
 }

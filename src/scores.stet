@@ -176,8 +176,6 @@ pub fn commonest_spellings(uses: Map<Text, Int>) -> Map<Text, Text> {
 
   var chosen = Map<Text, Text>()
   for entry in uses.entry_list().sorted_by(entry => (-entry.value, entry.key[..])) {
-    invariant every key, name in chosen { team_key(name) == key and uses.has(name) }
-
     key = team_key(entry.key)
     if not chosen.has(key) { chosen[key] = entry.key }
   }
