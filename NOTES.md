@@ -1,11 +1,10 @@
 # Notes
 
 ## Open questions
-- Is `Bye,,Bye,` a mistake? A fixture is checked as a game is, which would refuse it, but a bye is
-  skipped. It's skipped, since a draw with two empty places has such lines, and no team is in them.
-  Any other mistake in a bye's line, such as a blank name or a wrong venue, is refused.
-- Should a bye with scores, such as `Ash,3,Bye,0`, be skipped too? Only fixtures are, so it's a game
-  against a team called Bye, which is rated.
+- Who should get the playoff places when the league is in several groups? The ticket asks for the
+  highest ratings, but ratings in different groups can't be compared (rule 1), and it doesn't share
+  the places out among groups. So the section says that they can't be decided yet, and names nobody.
+  If there's a place for every rated team, all are named, with a line for each group.
 
 ## Rules that must always hold
 1. Teams with no chain of games between them are never ranked against each other.
@@ -26,6 +25,9 @@
 11. A fixture has a prediction just if a chain of played games links its teams, and the prediction
     follows exactly from the table's ratings and home advantage.
 12. Every fixture but a bye is accounted for exactly once.
+13. No team is named for the playoffs while one that ranks above it, or ties with it, is left out.
+14. `--top` only adds its section. The rest of the report is exactly as it is without it.
+15. Adding or removing a bye, with or without scores, never changes the report.
 
 ## Other rules
 - There's one home advantage for the whole league. So a game in one group can move the ratings, and
@@ -42,7 +44,8 @@
 - A score is a whole number from 0 to 2^63 - 1. A line with both scores blank is a fixture. One
   blank score is a mistake, whatever the other is. So is a team that plays itself, under any
   spelling, or a name with a control character.
-- A skipped bye counts for nothing: it adds no team, and no use of a spelling.
+- A skipped bye counts for nothing: it adds no team, and no use of a spelling. `Bye` on both sides
+  isn't a team that plays itself, so `Bye,x,Bye,0` is refused for its score.
 - A tab in a name counts as a space, and so does a line break in a quoted name.
 - Text direction marks make no separate spelling, and a name with nothing else is blank.
 - A quoted cell with a line break and two or more commas is a mistake, since it's likely to be
@@ -72,4 +75,6 @@
 - Of the fixtures that would let the most pairs be compared, the best is the one that would leave
   those pairs the least total effective resistance, if it's played once. Any tie for the best
   fixture goes to the first listed.
-- The counts in the fixtures' sections have commas, as in `3,000 fixtures` and `(1,000 times)`.
+- The counts in the fixtures' and playoffs' sections have commas, as in `3,000 fixtures` and
+  `(1,000 times)`.
+- The N of `--top` is written in digits alone, as a score is, and has no upper limit.
