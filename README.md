@@ -63,8 +63,8 @@ about 45 seconds. Adding 3,000 fixtures to the first takes less than a tenth of 
 ## Fixtures and byes
 
 A line with both scores blank is a fixture, so the sheet can hold the whole season. One blank score
-is a mistake. A fixture with `Bye` on either side, under any spelling, is skipped. Leave a bye's
-scores blank, or it's a game against a team called Bye.
+is a mistake. A line with `Bye` on either side or both, under any spelling, is skipped, even if it's
+scored as a walkover, as in `Ash,3,Bye,0`. Any other mistake on such a line is still refused.
 
     Otters, , Herons,
     Moles, , Foxes, , neutral

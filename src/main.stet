@@ -10,7 +10,8 @@ import ./scores
 // Rates a league's teams from their score margins. FILE, or standard input, has a line for each
 // game: home team, home score, away team, away score. Add ", neutral" if neither was at home.
 // Leave both scores blank for a fixture that's still to play, as in "Ash,,Elm,". It gets a
-// predicted margin, and never counts as a game. A fixture with Bye on either side is skipped.
+// predicted margin, and never counts as a game. A line with Bye on either side is skipped,
+// with or without scores.
 data Options {
   file: cli.FileOrDash?,
   exact: Bool,  // print exact fractions in place of two decimal places

@@ -248,3 +248,21 @@ test "a schedule with no home advantage, in which every two teams have met" with
 
     """)
 }
+
+test "byes that are scored as walkovers are skipped" with scenarios {
+  lines = "Ash,3,Bye,0; Ash,1,Elm,2; BYE,0,Oak,3; Bye,0,Bye,0; Bye,,bye,; Elm,2,Ash,2"
+  expect_report("", lines, """
+    2 teams, 2 games.
+    Home advantage: -0.50 a game, which is taken out of the results.
+
+    Rank  Team  Games  Rating  = Results  + Opposition
+       1  Elm       2   +0.25      +0.50         -0.25
+       2  Ash       2   -0.25      -0.50         +0.25
+
+    Removing any one of these games would change the leader:
+      Ash 1, Elm 2  Ash and Elm would share the lead
+
+    There's no unplayed match to suggest, since every two teams have met.
+
+    """)
+}

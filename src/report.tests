@@ -101,6 +101,33 @@ test "fixtures only add to the end of the report" (draws: TypedDraws, to_play: T
   expect whole.starts_with(text(sheet_in(csv_of(draws)), :exact))
 }
 
+table ByeSide | home: Bool | away: Bool {
+  at_home     | true       | false
+  visiting    | false      | true
+  both        | true       | true
+}
+
+// A line of the sheet, with Bye in place of one or both of its teams.
+data Bye { line: TypedDraw, side: ByeSide, has_scores: Bool, position: u8 }
+
+fn Bye.typed(self) -> Text {
+  draw = @line.draw
+  home = if @side.home { "Bye" } else { "{@line.home.typed} {draw.home}" }
+  away = if @side.away { "BYE" } else { "{@line.away.typed} {draw.away}" }
+  points = [draw.home_score, draw.away_score].map(score => if @has_scores { "{score}" } else { "" })
+  "{home},{points[0]},{away},{points[1]},{if draw.is_neutral { "neutral" } else { "" }}"
+}
+
+test "byes never change the report" (draws: TypedDraws, to_play: TypedDraws, byes: List<Bye>) {
+  csv = csv_of(draws) + csv_of(to_play, is_played: false)
+  var lines = csv.lines().map(line => copy line)
+  for bye in byes {
+    lines.insert(Int(bye.position) % (lines.size + 1), bye.typed())
+  }
+
+  expect text(sheet_in(lines.join("\n")), :exact) == text(sheet_in(csv), :exact)
+}
+
 fn without_padding(line: Str) -> Text {
   line.split_text("  ").map(cell => cell.trim()).filter(cell => not cell.is_empty()).join(" | ")
 }

@@ -86,7 +86,7 @@ fn parse_match(cells: [Text]) -> Row {
   keys = [team_key(home), team_key(away)]
   venue = if cells.size == 5 { cells[4][..] } else { "" }
   is_fixture = cells[1].is_empty() and cells[3].is_empty()
-  is_bye = is_fixture and keys.has("bye")
+  is_bye = keys.has("bye")  // It's only skipped once the rest of its line has been checked.
   if keys[0] == keys[1] and not is_bye { fail Problem.plays_itself }
   if is_fixture {
     fixture = Fixture { home, away, is_neutral: parse_is_neutral(venue) }
@@ -94,13 +94,10 @@ fn parse_match(cells: [Text]) -> Row {
   }
 
   if cells[1].is_empty() or cells[3].is_empty() { fail Problem.one_blank_score }
-  :played(Result {
-    home,
-    away,
-    home_score: parse_score(cells[1]),
-    away_score: parse_score(cells[3]),
-    is_neutral: parse_is_neutral(venue),
-  })
+  (home_score, away_score) = (parse_score(cells[1]), parse_score(cells[3]))
+  is_neutral = parse_is_neutral(venue)
+  if is_bye { return :skipped }
+  :played(Result { home, away, home_score, away_score, is_neutral })
 }
 
 fn is_heading(cells: [Text]) -> Bool {

@@ -341,9 +341,27 @@ test "a bye is skipped, on either side and under any spelling" {
   expect parse("Ash,,{bye},\n{bye},,Elm,,neutral\n{bye},,Bye,") == Sheet {}
 }
 
-test "a game with scores isn't a bye, and nor is a longer name" {
-  expect parse("Ash,3,Bye,0\nAsh,,Bye FC,") == Sheet {
-    results: [game("Ash", 3, "Bye", 0)],
+test "a bye with both scores is skipped too" {
+  bye = each("Bye", " BYE ", "\"bye\"", "B\u{ad}ye")
+  expect parse("Ash,3,{bye},0\n{bye},0,Elm,3,neutral\n{bye},0,Bye,0\nBye,0,Bye,0") == Sheet {}
+}
+
+test "any other mistake on a bye's line is still refused" {
+  home = each("Ash", "Bye")
+  expect mistake("{home},3,Bye,") == "1: {Problem.one_blank_score.message}"
+  expect mistake("Bye,,{home},0") == "1: {Problem.one_blank_score.message}"
+  expect mistake("{home},w/o,Bye,0") == "1: {Problem.bad_score.message}"
+  expect mistake("{home},3,Bye,-1") == "1: {Problem.bad_score.message}"
+  expect mistake("{home},9223372036854775808,Bye,0") == "1: {Problem.huge_score.message}"
+  expect mistake("{home},3,Bye,0,away") == "1: {Problem.bad_venue.message}"
+  expect mistake("{home},3,Bye,0,neutral,x") == "1: {Problem.wrong_cell_count.message}"
+  expect mistake(",3,Bye,0") == "1: {Problem.blank_name.message}"
+  expect mistake("Bye,0,{home}\u{1b},3") == "1: {Problem.unsafe_name.message}"
+}
+
+test "a longer name isn't a bye" {
+  expect parse("Ash,3,Bye FC,0\nAsh,,Bye FC,") == Sheet {
+    results: [game("Ash", 3, "Bye FC", 0)],
     fixtures: [Fixture { home: "Ash", away: "Bye FC", is_neutral: false }],
   }
 }
