@@ -1,15 +1,9 @@
 import ./groups
 import ./model { Ratio, big_ratio, ratio }
-import ./samples { Draws, groups_in, results_of }
-import ./solver { Solution }
-
-fn solve(league: [groups.Group]) -> Fit {
-  ratings = solver.combine(league.map(group => Solution(group, solver.invert_schedule(group))))
-  Fit.checked(league, ratings) else panic("the solver is right")
-}
+import ./samples { Draws, groups_in, results_of, solved_league }
 
 fn ranks(text: Str) -> Text {
-  solved = solve(groups_in(text))
+  solved = solved_league(groups_in(text))
   of_group(solved, 0).map(row => "{row.rank} {solved.league[0].teams[row.team]}").join(", ")
 }
 
@@ -26,7 +20,7 @@ test "a difference that a float would lose still decides the rank" {
 test "each row agrees with the model" (draws: Draws) {
   results = results_of(draws)
   expected = model.solve(results)
-  solved = solve(groups.split(results))
+  solved = solved_league(groups.split(results))
   for at, group in solved.league {
     rows = of_group(solved, at)
     expect rows.map(row => group.teams[row.team]).sorted() == group.teams.sorted()
