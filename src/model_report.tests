@@ -60,6 +60,39 @@ pub fn in_words(names: [Text]) -> Text {
   }
 }
 
+fn best_first(teams: [Text], solved: Solved) -> List<Text> {
+  var ordered = teams.sorted()
+  ordered.sort_with((a, b) => solved.rating(a).exceeds(solved.rating(b)))
+  ordered
+}
+
+// The places are filled from the top, and then any team that ties with the last one in is added.
+fn playoff_lines(league: [List<Text>], solved: Solved, places: Int) -> List<Text> {
+  if league.size > 1 {
+    if league.sum(teams => teams.size) > places {
+      return [
+        "Playoff places can't be decided yet, since teams in different groups can't be compared.",
+      ]
+    }
+
+    var lines: List<Text> = ["Playoff places: every rated team, listed by group"]
+    for at, teams in league {
+      lines.push("Group {at + 1}: {in_words(best_first(teams, solved))}")
+    }
+
+    return lines
+  }
+
+  ordered = best_first(league[0], solved)
+  filled = ordered.first_items(places)
+  tied = ordered.filter(team => solved.rating(team) == solved.rating(filled[filled.size - 1]))
+  extra = tied.filter(team => not filled.has(team))
+  heading = "Playoff places: {in_words(filled + extra)}"
+  if extra.is_empty() { return [heading] }
+  left = tied.size - extra.size
+  [heading, "{in_words(tied)} are tied for {left} {if left == 1 { "place" } else { "places" }}."]
+}
+
 // What becomes of a group when only the `rest` of the league's games are left. Teams are named in
 // the order of the removed game.
 fn fate_of(teams: [Text], removed: Result, rest: [Result]) -> Text {
@@ -141,7 +174,7 @@ fn advice(results: [Result]) -> List<Text> {
   ]
 }
 
-pub fn lines_for(results: [Result], is_exact: Bool) -> List<Text> {
+pub fn lines_for(results: [Result], is_exact: Bool, top: Int?) -> List<Text> {
   if results.is_empty() {
     return ["No games have been played, so there's nothing to rate."]
   }
@@ -172,6 +205,11 @@ pub fn lines_for(results: [Result], is_exact: Bool) -> List<Text> {
     }
 
     lines.append(table_of(teams, results, solved, is_exact))
+  }
+
+  if top is some(places) {
+    lines.push("")
+    lines.append(playoff_lines(league, solved, places))
   }
 
   for section in [removals(results), advice(results)] {

@@ -8,6 +8,7 @@ import ./matrix { Inverse }
 import ./next_fixture { Choice }
 import ./next_match { Suggestion }
 import ./pivotal { Change, PivotalGame }
+import ./playoffs { Places }
 import ./scores { Fixture, Result, Sheet }
 import ./solver { Solution }
 import ./standings { Standing }
@@ -127,6 +128,31 @@ fn listed(names: [Text]) -> Text {
 
   last = names.size - 1
   if last == 0 { names[0] } else { "{names[..last].join(", ")} and {names[last]}" }
+}
+
+fn listed_teams(rows: [Standing], group: Group) -> Text {
+  listed(rows.map(row => group.teams[row.team]))
+}
+
+fn playoff_places(solved: Fit, places: Places) -> Text {
+  match playoffs.select(solved, places) {
+    :best(cut) => {
+      group = solved.league[0]
+      heading = "Playoff places: {listed_teams(cut.named, group)}\n"
+      tie = cut.tie else return heading
+      heading + "  {listed_teams(tie.tied, group)} are tied for {tie.places.with_noun("place")}.\n"
+    }
+    :everyone => {
+      var output = "Playoff places: every rated team, listed by group\n"
+      for at, group in solved.league {
+        output += "  Group {at + 1}: {listed_teams(standings.of_group(solved, at), group)}\n"
+      }
+
+      output
+    }
+    :undecided =>
+      "Playoff places can't be decided yet, since teams in different groups can't be compared.\n"
+  }
 }
 
 fn consequence(change: Change, group_count: Size) -> Text {
@@ -262,27 +288,28 @@ fn Findings.of(results: [Result]) -> Findings {
   }
 }
 
-fn Findings.sections(self, precision: Precision) -> List<Text> {
+fn Findings.sections(self, precision: Precision, top: Places?) -> List<Text> {
   // Each group's table is there once, in order, after the summary.
-  claim result.size == @solved.league.size + 3
+  claim result.size == @solved.league.size + if top is none { 3 } else { 4 }
   claim every at in 0..@solved.league.size { result[at + 1] == group_table(@solved, at, precision) }
 
   league = @solved.league
   var sections: List<Text> = [summary(league) + home_advantage(@solved.ratings, precision)]
   for at in 0..league.size { sections.push(group_table(@solved, at, precision)) }
+  if top is some(places) { sections.push(playoff_places(@solved, places)) }
   sections.push(pivotal_games(@pivotal, league.size))
   sections.push(best_match(@suggestion, league))
   sections
 }
 
-fn Findings.on_games(self, precision: Precision) -> Text {
-  claim @solved.league.is_empty() or result.bytes == @sections(precision).join("\n")
+fn Findings.on_games(self, precision: Precision, top: Places?) -> Text {
+  claim @solved.league.is_empty() or result.bytes == @sections(precision, top).join("\n")
 
   if @solved.league.is_empty() {
     return "No games have been played, so there's nothing to rate.\n"
   }
 
-  @sections(precision).join("\n")
+  @sections(precision, top).join("\n")
 }
 
 // This follows the report of the games, so its first line can add to the best match's section.
@@ -304,26 +331,27 @@ fn Findings.on_fixtures(self, to_play: [Fixture], precision: Precision) -> Text 
 }
 
 // Returns everything that the command prints. The lines are sorted first, so that nothing after
-// that can depend on their order.
-pub fn text(sheet: Sheet, precision: Precision) -> Text {
+// that can depend on their order. `top` is the number of playoff places, if they're to be named.
+pub fn text(sheet: Sheet, precision: Precision, top: Places? = none) -> Text {
   claim result.bytes
-    == Findings.of(sheet.results.sorted()).on_games(precision).bytes
+    == Findings.of(sheet.results.sorted()).on_games(precision, top).bytes
       + Findings.of(sheet.results.sorted()).on_fixtures(sheet.fixtures.sorted(), precision).bytes
 
   findings = Findings.of(sheet.results.sorted())
-  findings.on_games(precision) + findings.on_fixtures(sheet.fixtures.sorted(), precision)
+  findings.on_games(precision, top) + findings.on_fixtures(sheet.fixtures.sorted(), precision)
 }
 
-pub proof fn order_is_ignored(sheet: Sheet, shuffled: Sheet, precision: Precision) {
+pub proof fn order_is_ignored(sheet: Sheet, shuffled: Sheet, precision: Precision, top: Places?) {
   require is_permutation(sheet.results, shuffled.results)
   require is_permutation(sheet.fixtures, shuffled.fixtures)
-  claim text(sheet, precision) == text(shuffled, precision)
+  claim text(sheet, precision, top) == text(shuffled, precision, top)
 }
 
 // A fixture never counts as a game: the report begins with that of the played games alone.
-pub proof fn fixtures_only_add(sheet: Sheet, trimmed: Sheet, precision: Precision) {
+pub proof fn fixtures_only_add(sheet: Sheet, trimmed: Sheet, precision: Precision, top: Places?) {
   require trimmed.results == sheet.results, trimmed.fixtures.is_empty()
-  claim if text(trimmed, precision) returns opening and text(sheet, precision) returns whole {
+  claim if text(trimmed, precision, top) returns opening
+      and text(sheet, precision, top) returns whole {
     opening.bytes.is_prefix_of(whole.bytes)
   }
 }

@@ -89,11 +89,19 @@ test "a game is listed before the same score at a neutral venue" {
 expect has_line("A,1,B,0", "There's no unplayed match to suggest, since every two teams have met.")
 expect text(Sheet {}, :rounded) == "No games have been played, so there's nothing to rate.\n"
 
-test "shuffling the lines changes nothing" (draws: TypedDraws, to_play: TypedDraws, seed: u32) {
+// Generated leagues have up to 7 teams, so this reaches more places than teams.
+type FewPlaces = Int where 1 <= it <= 8
+
+test "shuffling the lines changes nothing" (
+  draws: TypedDraws,
+  to_play: TypedDraws,
+  top: FewPlaces?,
+  seed: u32,
+) {
   csv = csv_of(draws) + csv_of(to_play, is_played: false)
   var shuffled = csv.lines(), generator = random.new(seed)
   generator.shuffle(edit shuffled)
-  expect text(sheet_in(shuffled.join("\n")), :exact) == text(sheet_in(csv), :exact)
+  expect text(sheet_in(shuffled.join("\n")), :exact, top) == text(sheet_in(csv), :exact, top)
 }
 
 test "fixtures only add to the end of the report" (draws: TypedDraws, to_play: TypedDraws) {
@@ -118,25 +126,30 @@ fn Bye.typed(self) -> Text {
   "{home},{points[0]},{away},{points[1]},{if draw.is_neutral { "neutral" } else { "" }}"
 }
 
-test "byes never change the report" (draws: TypedDraws, to_play: TypedDraws, byes: List<Bye>) {
+test "byes never change the report" (
+  draws: TypedDraws,
+  to_play: TypedDraws,
+  byes: List<Bye>,
+  top: FewPlaces?,
+) {
   csv = csv_of(draws) + csv_of(to_play, is_played: false)
   var lines = csv.lines().map(line => copy line)
   for bye in byes {
     lines.insert(Int(bye.position) % (lines.size + 1), bye.typed())
   }
 
-  expect text(sheet_in(lines.join("\n")), :exact) == text(sheet_in(csv), :exact)
+  expect text(sheet_in(lines.join("\n")), :exact, top) == text(sheet_in(csv), :exact, top)
 }
 
 fn without_padding(line: Str) -> Text {
   line.split_text("  ").map(cell => cell.trim()).filter(cell => not cell.is_empty()).join(" | ")
 }
 
-fn expect_matches_model(draws: [TypedDraw], to_play: [TypedDraw]) {
+fn expect_matches_model(draws: [TypedDraw], to_play: [TypedDraw], top: Places?) {
   meant = results_of(draws.map(typed => typed.draw))
   scheduled = samples.fixtures_of(to_play.map(typed => typed.draw))
   for precision in Precision.all {
-    lines = model_report.lines_for(meant, precision == :exact)
+    lines = model_report.lines_for(meant, precision == :exact, top)
       + model_fixtures.lines_for(meant, scheduled, precision == :exact)
     var expected = lines.join("\n")
 
@@ -147,14 +160,18 @@ fn expect_matches_model(draws: [TypedDraw], to_play: [TypedDraw]) {
       }
     }
 
-    printed = text(sheet_in(csv_of(to_play, is_played: false) + csv_of(draws)), precision)
+    printed = text(sheet_in(csv_of(to_play, is_played: false) + csv_of(draws)), precision, top)
     expect printed.lines().map(line => without_padding(line)).join("\n") == expected
   }
 }
 
-test "every word and figure is where the model puts it" (draws: TypedDraws, to_play: TypedDraws) {
+test "every word and figure is where the model puts it" (
+  draws: TypedDraws,
+  to_play: TypedDraws,
+  top: FewPlaces?,
+) {
   set_time_limit(120s)
-  expect_matches_model(draws, to_play)
+  expect_matches_model(draws, to_play, top)
 }
 
 // Generated values lean toward a few teams. Even draws, and few of them, make more groups and
@@ -178,12 +195,12 @@ fn even_draws(edit generator: random.Rng, count: Int) -> List<TypedDraw> {
   draws
 }
 
-test "sparse leagues are reported as the model reports them" (seed: u32) {
+test "sparse leagues are reported as the model reports them" (seed: u32, top: FewPlaces?) {
   set_time_limit(120s)
   var generator = random.new(seed)
   (game_count, fixture_count) = (3 + generator.below(6), generator.below(8))
   draws = even_draws(edit generator, game_count)
-  expect_matches_model(draws, even_draws(edit generator, fixture_count))
+  expect_matches_model(draws, even_draws(edit generator, fixture_count), top)
 }
 
 test "teams that differ only by a flag don't link their opponents" {
@@ -303,4 +320,37 @@ test "the other groups still count toward the home advantage once a game is remo
       It joins groups 1 and 2, so 4 more pairs of teams could be compared.
 
     """
+}
+
+fn playoff_section(games: Str, places: Places) -> Text? {
+  sections = text(sheet_in(games), :rounded, places).split_text("\n\n").list()
+  sections[try sections.find_where(section => section.starts_with("Playoff places"))]
+}
+
+test "teams in different groups are never ranked against each other for the playoffs" {
+  games = "Ash,9,Elm,0; Yew,1,Oak,0; Oak,2,Fir,2; Ash,,Yew,; Ash,,Hazel,"
+  expect playoff_section(games, each(1..5))
+    == "Playoff places can't be decided yet, since teams in different groups can't be compared."
+  expect playoff_section(games, each(5, 6)) == """
+    Playoff places: every rated team, listed by group
+      Group 1: Yew, Fir and Oak
+      Group 2: Ash and Elm
+    """
+}
+
+test "with no games, there are no playoff places" {
+  expect playoff_section(each("", "Ash,,Elm,"), 2) is none
+}
+
+test "the playoff places only add their section" (
+  draws: TypedDraws,
+  to_play: TypedDraws,
+  places: FewPlaces,
+) {
+  sheet = sheet_in(csv_of(draws) + csv_of(to_play, is_played: false))
+  precision = each(Precision.all)
+  sections = text(sheet, precision, places).split_text("\n\n").list()
+  others = sections.filter(section => not section.starts_with("Playoff places"))
+  expect others.join("\n\n") == text(sheet, precision)
+  expect sections.size - others.size == if sheet.results.is_empty() { 0 } else { 1 }
 }
