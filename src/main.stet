@@ -1,9 +1,11 @@
-// ratings [--exact] [FILE]
+// ratings [--exact] [--top N] [FILE]
 //
 // Reads a league's scores from the named file, or from standard input, and prints its report.
+import big { Nat }
 import cli
 import io
 import system
+import ./playoffs { Places }
 import ./report
 import ./scores
 
@@ -12,12 +14,32 @@ import ./scores
 // Leave both scores blank for a fixture that's still to play, as in "Ash,,Elm,". It gets a
 // predicted margin, and never counts as a game. A line with Bye on either side is skipped,
 // with or without scores.
+// --top also names any team that ties for the last playoff place. If the league is in separate
+// groups, it names nobody, unless there's a place for every rated team.
 data Options {
   file: cli.FileOrDash?,
   exact: Bool,  // print exact fractions in place of two decimal places
+  top: Top?,    // name the teams in the N playoff places, best first
 }
 
-Options is cli.Cli { file as "FILE" }
+Options is cli.Cli { file as "FILE", top as "--top N" }
+
+data Top { places: Places }
+
+Top is Shown {
+  fn text(self) -> Text { "{@places}" }
+}
+
+Top is FromText {
+  misfit = "must be a whole number, 1 or more"
+
+  fn read(text: Str) -> Top? {
+    number = try Nat.parse_decimal(text, system.no_limit)
+
+    // Any larger number means the same as the largest Int: there's a place for every team.
+    Top { places: try Places.of(number.to_integer().to_int() else Int.max_value()) }
+  }
+}
 
 // The ways that a run can fail. Each one holds the message for the user.
 type Failure = bad_scores(Text) | read_failed(Text) | write_failed(Text)
@@ -32,7 +54,12 @@ fn run(options: Options) {
   // A run that succeeds has printed the whole report for the sheet that it read, and no more.
   claim if succeeds {
     any read_sheet(_) returned sheet {
-      io.printed() == report.text(sheet, if options.exact { :exact } else { :rounded }).bytes
+      io.printed()
+        == report.text(
+          sheet,
+          if options.exact { :exact } else { :rounded },
+          options.top?.places,
+        ).bytes
     }
   }
 
@@ -40,7 +67,7 @@ fn run(options: Options) {
   claim before io.with_stdout(_) { read_sheet returned _ }
 
   sheet = read_sheet(options.file)
-  output = report.text(sheet, if options.exact { :exact } else { :rounded })
+  output = report.text(sheet, if options.exact { :exact } else { :rounded }, options.top?.places)
   io.with_stdout(printer => printer(output)) catch e {
     fail Failure.write_failed("the output is incomplete: {e.text()}")
   }

@@ -52,6 +52,37 @@ test "the help explains fixtures and byes" with scenarios {
   })
 }
 
+test "the help explains the playoff places" with scenarios {
+  with_tool(() => {
+    help = run_command("--help").stdout
+    expect help.contains("--top N") and help.contains("playoff places")
+  })
+}
+
+test "--top takes only a whole number, 1 or more" with scenarios {
+  with_tool(() => {
+    for value in ["0", "00", "-1", "+2", "1.5", "2.0", "1e3", "0x2", "1,000", "two", ""] {
+      ran = run_command("scores.csv --top={value}")
+      expect ran.exit_code == 2 and ran.stdout == ""
+      expect ran.stderr.contains("must be a whole number, 1 or more")
+    }
+
+    for arguments in ["--top 0", "--top -1", "--top", "--top --exact"] {
+      ran = run_command(arguments, input: "Ash,1,Elm,0\n")
+      expect ran.exit_code == 2 and ran.stdout == ""
+    }
+  })
+}
+
+test "no number of places is too large" with scenarios {
+  with_tool(() => {
+    for value in ["02", "9223372036854775807", "9223372036854775808", "9".repeat(6000)] {
+      expect run_command("--top {value} scores.csv")
+        == CommandResult { stdout: report.text(sheet_in(one_game), :rounded, 2) }
+    }
+  })
+}
+
 test "a reader that goes away ends the tool with 141" with scenarios {
   with_tool(() => {
     process = start_command("scores.csv")
@@ -263,6 +294,153 @@ test "byes that are scored as walkovers are skipped" with scenarios {
       Ash 1, Elm 2  Ash and Elm would share the lead
 
     There's no unplayed match to suggest, since every two teams have met.
+
+    """)
+}
+
+test "a gap that's too small to show decides a playoff place" with scenarios {
+  lines =
+    "Elm,2,Ash,1; Fir,4,Elm,3; Ash,1,Elm,4; Elm,1,Oak,0; Oak,3,Fir,3; Ash,0,Fir,4; Elm,0,Ash,2"
+  expect_report("--top 2", lines, """
+    4 teams, 7 games.
+    Home advantage: -0.71 a game, which is taken out of the results.
+
+    Rank  Team  Games  Rating  = Results  + Opposition
+       1  Fir       3   +1.07      +1.43         -0.36
+       2  Oak       2   +0.06      -0.50         +0.56
+       3  Elm       5   +0.06      +0.54         -0.49
+       4  Ash       4   -1.19      -1.50         +0.31
+    Some of these ratings differ by too little to show. Use --exact to see them.
+
+    Playoff places: Fir and Oak
+
+    Removing any one of these games would change the leader:
+      Elm 1, Oak 0  Oak would lead
+      Fir 4, Elm 3  Elm would lead
+
+    Best match to add: Ash v Oak
+      Of the teams that haven't met, no two are more weakly linked.
+
+    """)
+}
+
+test "three teams tie for two playoff places" with scenarios {
+  lines = "Yew,2,Oak,0,neutral; Fir,1,Oak,1,neutral; Fir,0,Elm,0,neutral; Elm,3,Ash,0,neutral"
+  expect_report("--exact --top 3", lines, """
+    5 teams, 4 games.
+    Home advantage: this schedule can't reveal one, so none is counted.
+
+    Rank  Team  Games  Rating  = Results  + Opposition
+       1  Yew       1   +11/5         +2          +1/5
+      =2  Elm       2    +1/5       +3/2        -13/10
+      =2  Fir       2    +1/5          0          +1/5
+      =2  Oak       2    +1/5         -1          +6/5
+       5  Ash       1   -14/5         -3          +1/5
+
+    Playoff places: Yew, Elm, Fir and Oak
+      Elm, Fir and Oak are tied for 2 places.
+
+    Removing any one of these games would change the leader:
+      Fir 0, Elm 0 (neutral)  the group would split in two, led by Yew and by Elm
+      Fir 1, Oak 1 (neutral)  the group would split in two, led by Elm and Fir and by Yew
+      Yew 2, Oak 0 (neutral)  Yew would have no games, and Elm, Fir and Oak would share the lead
+
+    Best match to add: Ash v Yew
+      Of the teams that haven't met, no two are more weakly linked.
+
+    """)
+}
+
+test "two teams tie for one playoff place" with scenarios {
+  lines = "Oak,2,Ash,0; Elm,2,Ash,0"
+  expect_report("--top 1", lines, """
+    3 teams, 2 games.
+    Home advantage: this schedule can't reveal one, so none is counted.
+
+    Rank  Team  Games  Rating  = Results  + Opposition
+      =1  Elm       1   +0.67      +2.00         -1.33
+      =1  Oak       1   +0.67      +2.00         -1.33
+       3  Ash       2   -1.33      -2.00         +0.67
+
+    Playoff places: Elm and Oak
+      Elm and Oak are tied for 1 place.
+
+    Removing any one of these games would change the leader:
+      Elm 2, Ash 0  Elm would have no games, and Oak would lead
+      Oak 2, Ash 0  Oak would have no games, and Elm would lead
+
+    Best match to add: Elm v Oak
+      Of the teams that haven't met, no two are more weakly linked.
+
+    """)
+}
+
+test "a tie that fits the playoff places isn't mentioned" with scenarios {
+  lines = "Oak,2,Ash,0; Elm,2,Ash,0; Ash,1,Fir,0; Fir,,Oak,"
+  expect_report("--top 2", lines, """
+    4 teams, 3 games.
+    Home advantage: this schedule can't reveal one, so none is counted.
+
+    Rank  Team  Games  Rating  = Results  + Opposition
+      =1  Elm       1   +1.25      +2.00         -0.75
+      =1  Oak       1   +1.25      +2.00         -0.75
+       3  Ash       3   -0.75      -1.00         +0.25
+       4  Fir       1   -1.75      -1.00         -0.75
+
+    Playoff places: Elm and Oak
+
+    Removing any one of these games would change the leader:
+      Elm 2, Ash 0  Elm would have no games, and Oak would lead
+      Oak 2, Ash 0  Oak would have no games, and Elm would lead
+
+    Best match to add: Elm v Fir
+      Of the teams that haven't met, no two are more weakly linked.
+
+    Still to play: 1 fixture
+      Fir v Oak  Oak by 3.00
+    Once these are played, the league will be in 1 group.
+
+    Best fixture to play next: Fir v Oak
+      No fixture's teams are more weakly linked.
+
+    """)
+}
+
+test "with places to spare, a team with no games still isn't named" with scenarios {
+  lines = "Oak,3,Elm,0; Elm,1,Ash,2; Ash,,Yew,"
+  expect_report("--top 8", lines, """
+    3 teams, 2 games.
+    Home advantage: this schedule can't reveal one, so none is counted.
+
+    Rank  Team  Games  Rating  = Results  + Opposition
+       1  Oak       1   +1.67      +3.00         -1.33
+       2  Ash       1   -0.33      +1.00         -1.33
+       3  Elm       2   -1.33      -2.00         +0.67
+
+    Playoff places: Oak, Ash and Elm
+
+    Removing any one of these games would change the leader:
+      Oak 3, Elm 0  Oak would have no games, and Ash would lead
+
+    Best match to add: Ash v Oak
+      Of the teams that haven't met, no two are more weakly linked.
+
+    No games yet, so not rated: Yew
+
+    Still to play: 1 fixture
+      Ash v Yew  no prediction
+    Once these are played, the league will be in 1 group.
+
+    Best fixture to play next: Ash v Yew
+      It lets 3 more pairs of teams be compared.
+
+    """)
+}
+
+test "a walkover alone leaves no playoff places" with scenarios {
+  lines = "Ash,3,Bye,0"
+  expect_report("--top 4", lines, """
+    No games have been played, so there's nothing to rate.
 
     """)
 }
