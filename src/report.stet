@@ -293,6 +293,13 @@ fn Findings.sections(self, precision: Precision, top: Places?) -> List<Text> {
   claim result.size == @solved.league.size + if top is none { 3 } else { 4 }
   claim every at in 0..@solved.league.size { result[at + 1] == group_table(@solved, at, precision) }
 
+  // Any playoff places come next, and the last two sections don't depend on them.
+  claim result[0].bytes
+    == summary(@solved.league).bytes + home_advantage(@solved.ratings, precision).bytes
+  claim if top is some(places) { result[result.size - 3] == playoff_places(@solved, places) }
+  claim result[result.size - 2] == pivotal_games(@pivotal, @solved.league.size)
+  claim result[result.size - 1] == best_match(@suggestion, @solved.league)
+
   league = @solved.league
   var sections: List<Text> = [summary(league) + home_advantage(@solved.ratings, precision)]
   for at in 0..league.size { sections.push(group_table(@solved, at, precision)) }
@@ -354,4 +361,42 @@ pub proof fn fixtures_only_add(sheet: Sheet, trimmed: Sheet, precision: Precisio
       and text(sheet, precision, top) returns whole {
     opening.bytes.is_prefix_of(whole.bytes)
   }
+}
+
+// The playoff places only add their section, and the blank line after it.
+pub proof fn top_only_adds(sheet: Sheet, precision: Precision, places: Places) {
+  require not sheet.results.is_empty()
+  claim if text(sheet, precision, none) returns plain
+      and text(sheet, precision, places) returns whole
+      and playoff_places(Findings.of(sheet.results.sorted()).solved, places) returns section {
+    is_inserted(whole.bytes, plain.bytes, section.bytes + "\n".bytes)
+  }
+
+  findings = Findings.of(sheet.results.sorted())
+  without = findings.sections(precision, none)
+  having = findings.sections(precision, places)
+  at = findings.solved.league.size + 1
+  prove without[..at] == having[..at]
+  opening = without[..at].join("\n") + "\n".bytes
+  closing = without[at].bytes + "\n".bytes + without[at + 1].bytes
+  prove without.join("\n") == opening + closing
+  prove having.join("\n") == opening + having[at].bytes + "\n".bytes + closing
+  ending = closing + findings.on_fixtures(sheet.fixtures.sorted(), precision).bytes
+  inserts_between(opening, having[at].bytes + "\n".bytes, ending)
+}
+
+pub proof fn top_needs_games(sheet: Sheet, precision: Precision, places: Places) {
+  require sheet.results.is_empty()
+  claim text(sheet, precision, places) == text(sheet, precision, none)
+}
+
+spec fn is_inserted(whole: [u8], plain: [u8], added: [u8]) -> Bool {
+  any at in 0..=plain.size { whole == plain[..at] + added + plain[at..] }
+}
+
+proof fn inserts_between(opening: [u8], added: [u8], ending: [u8]) {
+  claim is_inserted(opening + added + ending, opening + ending, added)
+
+  prove (opening + ending)[..opening.size] == opening
+  prove (opening + ending)[opening.size..] == ending
 }
