@@ -397,6 +397,5 @@ spec fn is_inserted(whole: [u8], plain: [u8], added: [u8]) -> Bool {
 proof fn inserts_between(opening: [u8], added: [u8], ending: [u8]) {
   claim is_inserted(opening + added + ending, opening + ending, added)
 
-  prove (opening + ending)[..opening.size] == opening
   prove (opening + ending)[opening.size..] == ending
 }
