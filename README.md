@@ -4,6 +4,7 @@ Rates the teams of an unfinished league from their score margins, in exact fract
 table, the single games whose removal would change the leader, and the unplayed match that would
 best connect the league. Teams with no chain of games between them get separate tables. If the
 sheet lists the games still to play, it predicts their margins and says which is best to play next.
+It can also name the teams in the playoff places.
 
 ## Running it
 
@@ -59,6 +60,37 @@ It exits with 1 for a mistake in the scores, 2 for a wrong option or a file that
 3 if it couldn't write the report. If the reader of a pipe goes away, it stops quietly with 141. On
 four cores, 200 teams with 3,000 games take about a second, and 600 teams with 4,000 games take
 about 45 seconds. Adding 3,000 fixtures to the first takes less than a tenth of a second more.
+
+## Playoff places
+
+`--top N` names the N teams with the highest exact ratings, best first, just before the section on
+removing games. N is a whole number, 1 or more. The rest of the report is unchanged, with or without
+`--exact`. Take these scores:
+
+    Yew, 2, Oak, 0, neutral
+    Fir, 1, Oak, 1, neutral
+    Fir, 0, Elm, 0, neutral
+    Elm, 3, Ash, 0, neutral
+
+With `--top 3`, the report gains:
+
+    Playoff places: Yew, Elm, Fir and Oak
+      Elm, Fir and Oak are tied for 2 places.
+
+Teams with equal ratings are in order of names. The second line is only there if a tie leaves more
+teams than places. If there are fewer rated teams than places, all are named. A team with no games
+is never named, and with no games at all there's no such section.
+
+**While the league is in separate groups, nobody is picked,** since a rating in one group says
+nothing about a rating in another. So for examples/league.csv, `--top 4` gives:
+
+    Playoff places can't be decided yet, since teams in different groups can't be compared.
+
+If there's a place for every rated team, nothing needs comparing. So `--top 8` gives:
+
+    Playoff places: every rated team, listed by group
+      Group 1: Otters, Foxes, Herons, Moles and Badgers
+      Group 2: Kestrels, Swifts and Wrens
 
 ## Fixtures and byes
 
@@ -135,7 +167,8 @@ as a return match. One loop is enough, so early in a season the figure can be fa
 
 The proofs begin once the scores have been read, and hold whenever a report is printed. Reading the
 scores is only tested, and so is deciding which spellings are one team. So is every printed line
-outside the tables, including the home advantage, the games listed, the best match and the fixtures.
+outside the tables, including the home advantage, the playoff places, the games listed, the best
+match and the fixtures.
 
 Proved:
 
@@ -150,6 +183,13 @@ Proved:
   rounding finds the nearest hundredth. Writing a figure's sign and digits, turning the cells into
   lines of text, and the groups' titles are only tested.
 - **Order.** Reordering the games and the fixtures doesn't change the report.
+- **Playoff places.** With one group, a team is picked just if fewer than N are rated above it, so
+  none is picked while one that's rated as high is left out. Each is picked once, best first. A tie
+  is found just if more than N are picked. It's among all those with the lowest rating picked, for
+  the places that the teams above them leave. With several groups, the choice is every team if
+  there's a place for each, and otherwise undecided. Reading N, the order of equal teams, the lists
+  by group and putting the choice into words are only tested.
+- **`--top` only adds its section.** The rest of the report is the same, byte for byte.
 - **Games that would change a leader.** The present leaders are just the teams that the tables rank
   first. The search of a group tries every one of its games. Given the ratings without a game, and
   the parts that a group would be in, a change is found just if the leaders differ. Working out
@@ -178,8 +218,8 @@ passes the check has these properties. That the solver's answer always passes is
 
 The tests compare the whole report, apart from its padding, with that of a slow model that solves
 the textbook's equations and deletes each game in turn. They use generated leagues of up to 7 teams,
-14 games and 14 fixtures, in mixed spellings, with all four apostrophes. Other tests try names that
-look alike, direction marks, stray quotes and joined files. Byes, the remaining mistakes in the
-scores, and the padding are tested on examples. The scripts in test/ run the built program on the
-examples above, on large leagues, and for exit codes 0 to 3. They also check that 3,000 fixtures at
-most double the time for 200 teams with 3,000 games.
+14 games, 14 fixtures and 8 playoff places, in mixed spellings, with all four apostrophes. Other
+tests add byes to such leagues, and try names that look alike, direction marks, stray quotes and
+joined files. The remaining mistakes in the scores, and the padding, are tested on examples. The
+scripts in test/ run the built program on the examples above, on large leagues, and for exit codes 0
+to 3. They also check that 3,000 fixtures at most double the time for 200 teams with 3,000 games.

@@ -25,6 +25,11 @@ grep -q '^Home advantage: +3 a game' out
 awk '$2 ~ /^T[0-9]+$/ && $4 == substr($2, 2) - 75 && $1 == 76 - $4 { print $2 }' out > right
 [ "$(wc -l < right)" -eq 151 ]
 
+# So the playoff places go to the strongest, and walkovers against Bye don't move them.
+awk -F, '{ print; print $1 ",9,Bye,0" }' clean.csv | "$PROGRAM" --exact --top 100 > with_places
+grep -qx "Playoff places: $(seq -s ', ' -f 'T%g' 150 -1 52) and T51" with_places
+sed '/^Playoff places/,/^$/d' with_places | cmp - out
+
 # With noise the fractions have hundreds of digits, and they still don't depend on the order.
 league 151 1500 40 > noisy.csv
 "$PROGRAM" --exact noisy.csv > out

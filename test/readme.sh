@@ -51,3 +51,20 @@ block_after 'A line with both scores blank' > fixtures.csv
 block_after 'With those lines added' > ending
 cat examples/league.csv fixtures.csv | out/ratings > season
 sed '/^Best match to add/,$d' expected | cat - ending | diff - season
+
+# Each playoff section goes just before the one on removing games, and changes nothing else.
+expect_playoffs() {
+  out/ratings "$1" > plain
+  {
+    sed '/^Removing any one/,$d' plain
+    block_after "$3"
+    echo
+    sed -n '/^Removing any one/,$p' plain
+  } > with_places
+  out/ratings --top "$2" "$1" | diff with_places -
+}
+
+block_after '`--top N` names' > tied.csv
+expect_playoffs tied.csv 3 'With `--top 3`'
+expect_playoffs examples/league.csv 4 '**While the league is in separate groups'
+expect_playoffs examples/league.csv 8 "If there's a place for every rated team"

@@ -46,6 +46,10 @@ expect_exit 2 "$PROGRAM" --nonsense in
 expect_text err 'unknown option --nonsense'
 [ ! -s out ]
 
+expect_exit 2 "$PROGRAM" --top 0 in
+expect_text err '--top must be a whole number, 1 or more'
+[ ! -s out ]
+
 # A second file is refused, and not left out of the ratings.
 expect_exit 2 "$PROGRAM" in in
 [ ! -s out ]
