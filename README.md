@@ -165,56 +165,59 @@ as a return match. One loop is enough, so early in a season the figure can be fa
 
 ## What's proved, checked and tested
 
-The proofs begin once the scores have been read, and hold whenever a report is printed. Reading the
-scores is only tested, and so is deciding which spellings are one team. So is every printed line
-outside the tables, including the home advantage, the playoff places, the games listed, the best
-match and the fixtures.
+The proofs are about the answers that the program works out, and hold whenever it prints a report.
+The steps before and after that are only tested:
+
+- Reading the scores and the N of `--top`, including skipping byes, with or without scores.
+- Deciding which spellings are one team, and which of them is shown.
+- Writing the answers out as text, apart from what's under **Printing** below. So it's proved which
+  teams get the playoff places, but only tested that the printed line names them. The same goes for
+  the home advantage, the games listed, the best match and the fixtures.
 
 Proved:
 
 - **Groups.** A chain of games links every two teams in a group. No team is listed twice, in one
-  group or in two, under any spelling. The groups hold every game exactly as often as it was
-  entered, with its teams, scores and venue. Which spelling is shown is only tested.
-- **Tables.** A group's table has each of its teams once, in order of rank. A rank is one more than
-  the number of teams in the group whose exact rating is higher. Results and opposition are the
-  averages described above, and add up to the rating.
-- **Printing.** The report has a section for each group. The cells made for a table have each rank,
-  name and figure under its own heading. Putting a figure in lowest terms keeps its value, and
-  rounding finds the nearest hundredth. Writing a figure's sign and digits, turning the cells into
-  lines of text, and the groups' titles are only tested.
+  group or in two. Every game that was read is counted once, with its teams, scores and venue.
+- **Tables.** A group's table has each of its teams once, in order of rank. A team's rank is one
+  more than the number of teams in its group with a higher exact rating. Results and opposition are
+  the averages described above, and add up to the rating. The order of tied teams is only tested,
+  here and in the playoff places.
+- **Printing.** The report has a section for each group. Before a table is laid out as text, each
+  rank, name and figure is in the right column. Putting a fraction in lowest terms keeps its value,
+  and rounding finds the nearest hundredth.
 - **Order.** Reordering the games and the fixtures doesn't change the report.
-- **Playoff places.** With one group, a team is picked just if fewer than N are rated above it, so
-  none is picked while one that's rated as high is left out. Each is picked once, best first. A tie
-  is found just if more than N are picked. It's among all those with the lowest rating picked, for
-  the places that the teams above them leave. With several groups, the choice is every team if
-  there's a place for each, and otherwise undecided. Reading N, the order of equal teams, the lists
-  by group and putting the choice into words are only tested.
+- **Playoff places, with one group.** The teams picked are exactly those with fewer than N teams
+  rated above them, each once and best first. So no team is picked while an equal or better one is
+  left out. A tie is found when, and only when, more than N are picked. It has the right teams and
+  the right number of places.
+- **Playoff places, with several groups.** Every rated team is picked if there's a place for each,
+  and otherwise nobody is. The lists by group are only tested.
 - **`--top` only adds its section.** The rest of the report is the same, byte for byte.
-- **Games that would change a leader.** The present leaders are just the teams that the tables rank
-  first. The search of a group tries every one of its games. Given the ratings without a game, and
-  the parts that a group would be in, a change is found just if the leaders differ. Working out
-  those ratings and parts is only tested, and so is gathering the changes of all the groups and
-  naming the new leaders. So the list as a whole is tested, and not proved.
-- **The best match.** With one group, the match found is between two different teams that haven't
-  met, and there's none just if every two have met. With several, it's between a team from each of
-  the two largest. That it's the best such pair is only tested.
+- **The best match.** With one group, it's between two teams that haven't met, and one is found
+  unless every two have met. With several groups, it joins the two largest. That it's the best such
+  match is only tested.
 - **Fixtures aren't games.** The report begins with exactly what the played games alone would give.
-- **The list of fixtures.** Each fixture that was read is in just one entry, and an entry counts
-  just its own repeats. A rated team has the name that its table gives it. Skipping byes, the list's
-  order, the list of unrated teams and their spellings, the count of groups to come and "It's
-  already a fixture" are only tested.
-- **Predictions.** A fixture has a margin just if its teams are in one group. It's exactly the
-  difference of their ratings, plus any home advantage unless it's neutral. Putting it into words,
-  including who's favored, is only tested.
-- **The best fixture.** It's one of those listed, and none would let more pairs be compared. The
-  choice among equals, including the most weakly linked, is only tested.
+- **The list of fixtures.** Every fixture that was read is listed once, with the right number of
+  repeats. A rated team has the same name there as in its table. The list's order, the list of
+  unrated teams, the number of groups to come and "It's already a fixture" are only tested.
+- **Predictions.** A fixture gets a margin when, and only when, its teams are in the same group. The
+  margin is exactly the home team's rating minus the away team's, plus any home advantage unless the
+  venue is neutral.
+- **The best fixture.** It's one of those listed, and no other would let more pairs of teams be
+  compared. The choice among equals is only tested, and that includes finding the most weakly linked
+  teams when no fixture joins two groups.
 
-Checked on every run, which stops with no table if the check fails. It's proved that an answer which
-passes the check has these properties. That the solver's answer always passes is only tested.
+**The list of games that would change a leader is tested, and not proved.** Parts of the search are
+proved: it starts from the teams that the tables rank first, tries every game in a group, and
+notices any difference in who leads. Working out the ratings and groups without a game, and putting
+the list together, are only tested.
+
+**The ratings and the home advantage are checked on every run,** which stops with no table if the
+check fails. That the check never fails is only tested. It's proved that if it passes:
 
 - Each group's ratings sum to zero, and no other ratings and home advantage fit the margins better.
-- A home advantage is given just if the schedule can tell it apart from the teams' strength. If one
-  is given, no other home advantage fits as well.
+- A home advantage is given when, and only when, the schedule can tell it apart from the teams'
+  strength. If one is given, no other home advantage fits as well.
 
 The tests compare the whole report, apart from its padding, with that of a slow model that solves
 the textbook's equations and deletes each game in turn. They use generated leagues of up to 7 teams,
