@@ -444,3 +444,20 @@ test "a walkover alone leaves no playoff places" with scenarios {
 
     """)
 }
+
+fn expect_mistake(lines: Str, message: Str) {
+  with_tool(() => {
+    expect run_command("", input: lines.replace("; ", "\n"))
+      == CommandResult { exit_code: 1, stderr: "ratings: {message}\n" }
+  })
+}
+
+test "a ditto mark isn't rated as a team" with scenarios {
+  lines = "Ash,3,Elm,0; “,2,Oak,0; Fir,1,Yew,0; “,2,Bay,0"
+  expect_mistake(lines, "line 2: a ditto mark isn't a team's name")
+}
+
+test "a ditto mark is a mistake even on a bye's line" with scenarios {
+  lines = `Ash,3,Elm,0; Elm,1,Oak,1; Bye,,"""",`
+  expect_mistake(lines, "line 3: a ditto mark isn't a team's name")
+}
