@@ -58,7 +58,22 @@ pub fn team_key(name: Str) -> Text {
   unicode.name_key(unicode.words(visible).join(" "))
 }
 
+fn is_quote_mark(character: Char) -> Bool {
+  character is '"' | '\u{201c}' | '\u{201d}' | '\u{201e}' | '\u{2033}' | '\u{3003}'
+    or is_apostrophe(character)
+}
+
+// A key has only plain spaces, whichever kind was typed.
+fn is_ditto_mark(key: Str) -> Bool {
+  key.char_list().all(each => each == ' ' or is_quote_mark(each))
+}
+
+// The name is a team's own, and doesn't just stand in for one.
+spec fn is_team(name: Text) -> Bool { not is_ditto_mark(team_key(name)) }
+
 fn parse_name(cell: Str) -> Text {
+  claim if succeeds { is_team(result) }
+
   name = unicode.words(cell).join(" ")
   if team_key(name).is_empty() { fail Problem.blank_name }
   if name.char_list().any(character => character.is_unsafe_to_print()) { fail Problem.unsafe_name }
@@ -135,6 +150,11 @@ fn with_plain_lines(text: Str) -> Text {
 
 // Fails at the first mistake, since ratings that left out a game would look just as convincing.
 pub fn parse(text: Str) -> Sheet {
+  claim if succeeds {
+    every game in result.results { is_team(game.home) and is_team(game.away) }
+      and every fixture in result.fixtures { is_team(fixture.home) and is_team(fixture.away) }
+  }
+
   strict = csv.repair(with_plain_lines(text), ',', csv.Leniency { trim_around_quotes: true })
   var reader = csv.reader(strict, ','), sheet = Sheet {}
   while (reader.next() catch e {

@@ -365,3 +365,48 @@ test "a longer name isn't a bye" {
     fixtures: [Fixture { home: "Ash", away: "Bye FC", is_neutral: false }],
   }
 }
+
+fn quoted(cell: Str) -> Text { "\"{cell.replace("\"", "\"\"")}\"" }
+
+// Tries the name on either side of a game, a fixture and a bye, and on both sides at once.
+fn expect_refused_everywhere(name: Str, message: Str) {
+  cell = if name.has('"') { quoted(name) } else { copy name }
+  for other in ["Oak", "Bye", cell] {
+    for score in ["2", ""] {
+      for (home, away) in [(cell, other), (other, cell)] {
+        expect mistake("Ash,3,Elm,0\n{home},{score},{away},{score}\nx") == "2: {message}"
+      }
+    }
+  }
+}
+
+const quote_marks = "\"\u{201c}\u{201d}\u{201e}\u{2033}\u{3003}'\u{2018}\u{2019}\u{2bc}"
+
+test "quote marks are a ditto mark, however they're spaced, unless there's more to the name" (
+  seed: u32,
+) {
+  marks = quote_marks.char_list()
+  gaps = ["", "", " ", "\t", "\u{a0}", "\u{3000}", "\u{200b}", " \u{ad} "]
+  var generator = random.new(seed)
+  var name = copy gaps[generator.below(gaps.size)]
+  for _ in 0..=generator.below(4) {
+    name += "{marks[generator.below(marks.size)]}{gaps[generator.below(gaps.size)]}"
+  }
+
+  expect_refused_everywhere(name, "a ditto mark isn't a team's name")
+  for team in ["{name}Oak", "Oak{name}", "{name}1{name}"] {
+    expect parse("{quoted(team)},2,Ash,0").results.size == 1
+  }
+}
+
+test "of all signs and modifier letters, just the ten quote marks are ditto marks" {
+  var refused = List<Char>()
+  for code in 0..=0xffff {
+    character = Char.of(u32(code)) else continue
+    label = unicode.category(character).label
+    if not (label.starts_with("P") or label.starts_with("S") or label == "Lm") { continue }
+    if mistake("{quoted("{character}")},2,Oak,0") != "none" { refused.push(character) }
+  }
+
+  expect refused == quote_marks.char_list().sorted()
+}
