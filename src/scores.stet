@@ -23,6 +23,7 @@ pub table Problem  | message: Str {
   wrong_cell_count | "expected home team, home score, away team, away score"
   runaway_quote    | "a quote runs on into another game's line"
   blank_name       | "a team's name is blank"
+  ditto_mark       | "a ditto mark isn't a team's name"
   unsafe_name      | "a team's name has a control character"
   plays_itself     | "a team can't play itself"
   one_blank_score  | "give both scores, or leave both blank"
@@ -75,7 +76,9 @@ fn parse_name(cell: Str) -> Text {
   claim if succeeds { is_team(result) }
 
   name = unicode.words(cell).join(" ")
-  if team_key(name).is_empty() { fail Problem.blank_name }
+  key = team_key(name)
+  if key.is_empty() { fail Problem.blank_name }
+  if is_ditto_mark(key) { fail Problem.ditto_mark }
   if name.char_list().any(character => character.is_unsafe_to_print()) { fail Problem.unsafe_name }
   name
 }
