@@ -461,3 +461,8 @@ test "a ditto mark is a mistake even on a bye's line" with scenarios {
   lines = `Ash,3,Elm,0; Elm,1,Oak,1; Bye,,"""",`
   expect_mistake(lines, "line 3: a ditto mark isn't a team's name")
 }
+
+test "an undecided opponent doesn't join two groups" with scenarios {
+  lines = "Ash,3,Elm,0; Fir,1,Yew,0; Ash,,TBD,; Fir,,TBD,"
+  expect_mistake(lines, "line 3: a team is still to be decided, so name it or remove the line")
+}
