@@ -69,8 +69,12 @@ fn is_ditto_mark(key: Str) -> Bool {
   key.char_list().all(each => each == ' ' or is_quote_mark(each))
 }
 
+fn is_undecided(key: Str) -> Bool { key is "tbd" | "tbc" | "tba" }
+
 // The name is a team's own, and doesn't just stand in for one.
-spec fn is_team(name: Text) -> Bool { not is_ditto_mark(team_key(name)) }
+spec fn is_team(name: Text) -> Bool {
+  not is_ditto_mark(team_key(name)) and not is_undecided(team_key(name))
+}
 
 fn parse_name(cell: Str) -> Text {
   claim if succeeds { is_team(result) }

@@ -410,3 +410,41 @@ test "of all signs and modifier letters, just the ten quote marks are ditto mark
 
   expect refused == quote_marks.char_list().sorted()
 }
+
+// Types the words in any mix of cases, with any spacing, and with invisible characters among them.
+fn respelled(words: Str, edit generator: random.Rng) -> Text {
+  spaces = [" ", "  ", "\t", "\u{a0}"]
+  unseen = ["", "", "", "\u{ad}", "\u{200b}", "\u{200e}"]
+  var typed = ""
+  for character in " {words} ".chars {
+    typed += if character == ' ' {
+      spaces[generator.below(spaces.size)]
+    } else if generator.below(2) == 0 {
+      "{character}".upper_ascii()
+    } else {
+      "{character}".lower_ascii()
+    }
+
+    typed += unseen[generator.below(unseen.size)]
+  }
+
+  if generator.below(2) == 0 { typed } else { unicode.trim(typed) }
+}
+
+test "an undecided team is refused under any spelling, but a longer name isn't" (seed: u32) {
+  var generator = random.new(seed)
+  for word in ["TBD", "TBC", "TBA"] {
+    name = respelled(word, edit generator)
+    expect_refused_everywhere(name, "a team is still to be decided, so name it or remove the line")
+    for team in ["{name} United", "FC {name}", "{name}2", "“{name}”"] {
+      expect parse("{team},2,Ash,0").results.size == 1
+    }
+  }
+}
+
+test "of all names of up to three letters, just TBA, TBC and TBD are refused" {
+  letters = "ABCDEFGHIJKLMNOPQRSTUVWXYZ".char_list().map(letter => "{letter}")
+  pairs = letters.flat_map(first => letters.map(second => first + second))
+  names = letters + pairs + pairs.flat_map(pair => letters.map(third => pair + third))
+  expect names.filter(name => mistake("{name},2,Rovers,0") != "none") == ["TBA", "TBC", "TBD"]
+}
