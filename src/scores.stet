@@ -24,6 +24,7 @@ pub table Problem  | message: Str {
   runaway_quote    | "a quote runs on into another game's line"
   blank_name       | "a team's name is blank"
   ditto_mark       | "a ditto mark isn't a team's name"
+  undecided_team   | "a team is still to be decided, so name it or remove the line"
   unsafe_name      | "a team's name has a control character"
   plays_itself     | "a team can't play itself"
   one_blank_score  | "give both scores, or leave both blank"
@@ -83,6 +84,7 @@ fn parse_name(cell: Str) -> Text {
   key = team_key(name)
   if key.is_empty() { fail Problem.blank_name }
   if is_ditto_mark(key) { fail Problem.ditto_mark }
+  if is_undecided(key) { fail Problem.undecided_team }
   if name.char_list().any(character => character.is_unsafe_to_print()) { fail Problem.unsafe_name }
   name
 }
