@@ -448,3 +448,58 @@ test "of all names of up to three letters, just TBA, TBC and TBD are refused" {
   names = letters + pairs + pairs.flat_map(pair => letters.map(third => pair + third))
   expect names.filter(name => mistake("{name},2,Rovers,0") != "none") == ["TBA", "TBC", "TBD"]
 }
+
+// Every heading, as its cells.
+fn all_headings() -> List<List<Text>> {
+  var headings = List<List<Text>>()
+  for home in ["home", "home team"] {
+    for home_score in ["home score", ""] {
+      for away in ["away", "away team"] {
+        for away_score in ["away score", ""] {
+          cells: List<Text> = [home, home_score, away, away_score]
+          headings.extend([cells, cells + ["venue"], cells + [""]])
+        }
+      }
+    }
+  }
+
+  headings
+}
+
+test "no heading, in any place or spelling, changes what's read" (
+  draws: TypedDraws,
+  to_play: TypedDraws,
+  seed: u32,
+) {
+  plain = csv_of(draws) + csv_of(to_play, is_played: false)
+  var generator = random.new(seed), lines = plain.lines().map(line => "{line}")
+  for heading in all_headings() {
+    cells = heading.map(words => {
+      cell = respelled(words, edit generator)
+      if generator.below(2) == 0 { cell } else { quoted(cell) }
+    })
+
+    lines.insert(generator.below(lines.size + 1), cells.join(","))
+  }
+
+  expect reading_of(lines.join("\n")) == :read(parse(plain))
+}
+
+test "a row that's one cell away from a heading is read or refused, and never skipped" {
+  headings = all_headings()
+  words = Set.of(headings.flat_map(cells => cells) + ["neutral", "score", "team", "Ash", "1"])
+  for heading in headings {
+    var rows = [heading[..3].map(cell => copy cell)] + words.map(word => heading + [word])
+    for at in 0..heading.size {
+      for word in words {
+        var row = copy heading
+        row[at] = word
+        rows.push(row)
+      }
+    }
+
+    for row in rows.filter(row => not headings.has(row)) {
+      expect reading_of(row.join(",")) != :read(Sheet {})
+    }
+  }
+}
