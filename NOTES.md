@@ -29,6 +29,7 @@
 14. `--top` only adds its section. The rest of the report is exactly as it is without it.
 15. Adding or removing a bye, with or without scores, never changes the report.
 16. A ditto mark, TBD, TBC or TBA is never reported as a team.
+17. Adding or removing a heading never changes the report.
 
 ## Other rules
 - There's one home advantage for the whole league. So a game in one group can move the ratings, and

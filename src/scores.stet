@@ -35,7 +35,14 @@ pub table Problem  | message: Str {
 
 pub data InvalidLine { line: Int, message: Text }
 
-const headings: List<Text> = ["home", "home score", "away", "away score", "venue"]
+// What a heading may have in each column, as keys. The last column may be left out.
+const column_titles: List<List<Text>> = [
+  ["home", "home team"],
+  ["home score", ""],
+  ["away", "away team"],
+  ["away score", ""],
+  ["venue", ""],
+]
 
 // A region's flag, such as Scotland's, is a black flag followed by tags that spell the region. Tags
 // are invisible anywhere else, but there they decide which flag is seen.
@@ -125,7 +132,7 @@ fn parse_match(cells: [Text]) -> Row {
 }
 
 fn is_heading(cells: [Text]) -> Bool {
-  cells.size is 4 | 5 and cells.map(cell => team_key(cell)) == headings[..cells.size]
+  cells.size is 4 | 5 and every at, cell in cells { column_titles[at].has(team_key(cell)) }
 }
 
 // Two stray quotes, such as ditto marks, make one cell of all that's between them. Two games' lines
