@@ -554,3 +554,13 @@ test "the help's names for the columns are a heading" with scenarios {
     expect run_command("", input: "{columns}\n{one_game}") == run_command("", input: one_game)
   })
 }
+
+test "a missing closing quote is blamed on its own line" with scenarios {
+  lines = `"Oak, J,1,Ash,0; Ash,3,Elm,0; Elm,2,Yew,1; "Fir, K",1,Ash,0`
+  expect_mistake(lines, "line 1: there's text after a cell's closing quote")
+}
+
+test "a mistake in a row of two lines names the first" with scenarios {
+  lines = `Ash,1,Elm,0; "Oak; Juniors"x,1,Ash,0`
+  expect_mistake(lines, "line 2: there's text after a cell's closing quote")
+}
