@@ -503,3 +503,55 @@ test "a row that's one cell away from a heading is read or refused, and never sk
     }
   }
 }
+
+table SoundRow | typed: Str {
+  game         | "Ash,3,Elm,0"
+  fixture      | `Ash,"",Elm,,neutral`
+  empty        | ""
+  spaces       | "  "
+  heading      | "Home,,Away,"
+  quoted       | `"Fir, K",1,Ash,0`
+  quoted_away  | `Ash,1, "Fir ""K""" ,0`
+  three_lines  | "\"Fir\n\nK\",1,Ash,0"
+}
+
+type SoundRows = List<SoundRow> where it.size <= 5
+
+// Each has one mistake. A test puts a space or line breaks in place of the underscore.
+table WrongRow    | typed: Str {
+  unclosed_home   | `"Oak_J,1,Ash,0`
+  unclosed_away   | `"Oak_J",1,"Ash,0`
+  unclosed_score  | `"Oak_J",1,Ash,"0`
+  unopened_home   | `Oak_J",1,Ash,0`
+  unopened_away   | `"Oak_J",1,Ash",0`
+  text_after      | `"Oak_J"x,1,Ash,0`
+  straight_ditto  | `",1,"Oak_J",0`
+  runaway         | "\"Oak_J,1,Ash,0\nYew\",1,Ash,0"
+  too_few_cells   | `"Oak_J",1,Ash`
+  blank_name      | `"Oak_J",1,,0`
+  curly_ditto     | `"Oak_J",1,”,0`
+  undecided       | `"Oak_J",,TBD,`
+  unsafe_name     | "\"Oak_J\",1,A\u{1b},0"
+  plays_itself    | `"Oak_J",1,Oak J,0`
+  one_blank_score | `"Oak_J",1,Ash,`
+  bad_score       | `"Oak_J",1,Ash,x`
+  huge_score      | `"Oak_J",1,Ash,9223372036854775808`
+  bad_venue       | `"Oak_J",1,Ash,0,away`
+}
+
+test "among sound rows, any mistake names the first line of its own row" (
+  above: SoundRows,
+  below: SoundRows,
+  line_end: LineEnd,
+) {
+  before = above.map(row => "{row.typed}\n").join("")
+  after = below.map(row => "\n{row.typed}").join("")
+  expect mistake(before + after) == "none"
+  for wrong in WrongRow.all {
+    for gap in [" ", "\n", "\n\n"] {
+      text = before + wrong.typed.replace("_", gap) + after
+      expect reading_of(text.replace("\n", line_end.typed)) is :refused(found)
+        and found.line == before.count("\n") + 1
+    }
+  }
+}
