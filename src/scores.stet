@@ -174,7 +174,8 @@ pub fn parse(text: Str) -> Sheet {
   strict = csv.repair(with_plain_lines(text), ',', csv.Leniency { trim_around_quotes: true })
   var reader = csv.reader(strict, ','), sheet = Sheet {}
   while (reader.next() catch e {
-    fail InvalidLine { line: e.line, message: "{e.kind.message()}" }
+    // e.line is where the reader gave up, which may be a sound line far below an unclosed quote.
+    fail InvalidLine { line: reader.line, message: "{e.kind.message()}" }
   }) {
     row = parse_row(reader.row) catch problem {
       fail InvalidLine { line: reader.line, message: problem.message }
