@@ -32,7 +32,7 @@ test "a mistake in the scores exits with 1, and prints no table" with scenarios 
     latin1: List<u8> = [0xc9, ',', '1', ',', 'A', ',', '0']
     write_file("latin1.csv", latin1)
     expect run_command("latin1.csv")
-      == CommandResult { exit_code: 1, stderr: "ratings: the scores aren't UTF-8 text\n" }
+      == CommandResult { exit_code: 1, stderr: "ratings: line 1: the scores aren't UTF-8 text\n" }
   })
 }
 
@@ -563,4 +563,12 @@ test "a missing closing quote is blamed on its own line" with scenarios {
 test "a mistake in a row of two lines names the first" with scenarios {
   lines = `Ash,1,Elm,0; "Oak; Juniors"x,1,Ash,0`
   expect_mistake(lines, "line 2: there's text after a cell's closing quote")
+}
+
+test "a character that was saved as Windows-1252 has a line number" with scenarios {
+  with_tool(() => {
+    write_file("windows.csv", concat(["Ash,3,Elm,0\nSt Mary", [0x92], "s,1,Oak,0\n"]))
+    expect run_command("windows.csv")
+      == CommandResult { exit_code: 1, stderr: "ratings: line 2: the scores aren't UTF-8 text\n" }
+  })
 }

@@ -29,10 +29,10 @@ expect_text err 'line 2: a score must be a whole number'
 
 printf 'Ash,3,Elm,1\n\311lan,1,Ash,0\n' > latin1
 expect_exit 1 "$PROGRAM" latin1
-expect_text err "the scores aren't UTF-8 text"
+expect_text err "line 2: the scores aren't UTF-8 text"
 [ ! -s out ]
 expect_exit 1 "$PROGRAM" < latin1
-expect_text err "the scores aren't UTF-8 text"
+expect_text err "line 2: the scores aren't UTF-8 text"
 [ ! -s out ]
 
 expect_exit 2 "$PROGRAM" missing
