@@ -30,6 +30,7 @@
 15. Adding or removing a bye, with or without scores, never changes the report.
 16. A ditto mark, TBD, TBC or TBA is never reported as a team.
 17. Adding or removing a heading never changes the report.
+18. Every mistake in the scores is refused with the line number of a row that needs mending.
 
 ## Other rules
 - There's one home advantage for the whole league. So a game in one group can move the ratings, and
@@ -52,7 +53,9 @@
 - Text direction marks make no separate spelling, and a name with nothing else is blank.
 - A quoted cell with a line break and two or more commas is a mistake, since it's likely to be
   games that were caught between two stray quotes, such as ditto marks.
-- The first mistake stops the run, with its line number and no table.
+- The first mistake stops the run, with no table. A byte that isn't UTF-8 comes before any other
+  mistake, and its own line is named even inside a row of several lines. An ignored mark between a
+  CR and its LF doesn't make them two line endings.
 - Blank rows and headings are skipped wherever they are. No games at all isn't a mistake.
 - Files may be joined. Byte-order marks are ignored wherever they are, and any line may end in LF,
   CR LF or CR.

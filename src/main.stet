@@ -41,13 +41,12 @@ Top is FromText {
   }
 }
 
-// The ways that a run can fail. Each one holds the message for the user.
-type Failure = bad_scores(Text) | read_failed(Text) | write_failed(Text)
+// The ways that a run can fail. Each one holds what the user is told.
+type Failure = bad_scores(scores.InvalidLine) | read_failed(Text) | write_failed(Text)
 
 fn read_sheet(file: cli.FileOrDash?) -> scores.Sheet {
   input = io.reader_or_stdin(file?.path()).read_all() catch e { fail Failure.read_failed("{e}") }
-  text = input.utf8() else fail Failure.bad_scores("the scores aren't UTF-8 text")
-  scores.parse(text) catch e { fail Failure.bad_scores("line {e.line}: {e.message}") }
+  scores.parse(scores.decode(input)) catch e { fail Failure.bad_scores(e) }
 }
 
 fn run(options: Options) {
@@ -82,7 +81,7 @@ fn main() -> u8 {
   options = cli.read<Options>("ratings") catch e { return cli.report(e) }
   run(options) catch failure {
     return match failure {
-      :bad_scores(message) => report_error(1, message)
+      :bad_scores(mistake) => report_error(1, "line {mistake.line}: {mistake.message}")
       :read_failed(message) => report_error(2, message)
       :write_failed(message) => report_error(3, message)
     }

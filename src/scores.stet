@@ -164,6 +164,14 @@ fn with_plain_lines(text: Str) -> Text {
   unmarked.join("").replace("\r\n", "\n").replace("\r", "\n")
 }
 
+// Fails with the line of the first byte that isn't UTF-8, counting lines as `parse` does.
+pub fn decode(input: [u8]) -> Str {
+  if input.utf8() is some(text) { return text }
+  at = input.find_invalid_utf8() else panic("some byte is invalid")
+  line = with_plain_lines(input[..at].utf8_lossy()).count("\n") + 1
+  fail InvalidLine { line, message: "the scores aren't UTF-8 text" }
+}
+
 // Fails at the first mistake, since ratings that left out a game would look just as convincing.
 pub fn parse(text: Str) -> Sheet {
   claim if succeeds {
