@@ -1,10 +1,7 @@
 # Notes
 
 ## Open questions
-- Who should get the playoff places when the league is in several groups? The ticket asks for the
-  highest ratings, but ratings in different groups can't be compared (rule 1), and it doesn't share
-  the places out among groups. So the section says that they can't be decided yet, and names nobody.
-  If there's a place for every rated team, all are named, with a line for each group.
+None.
 
 ## Rules that must always hold
 1. Teams with no chain of games between them are never ranked against each other.
@@ -31,6 +28,8 @@
 16. A ditto mark, TBD, TBC or TBA is never reported as a team.
 17. Adding or removing a heading never changes the report.
 18. Every mistake in the scores is refused with the line number of a row that needs mending.
+19. While the league is in several groups, nobody is named for the playoffs, unless there's a place
+    for every rated team. Then all are named, with a line for each group.
 
 ## Other rules
 - There's one home advantage for the whole league. So a game in one group can move the ratings, and
