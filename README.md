@@ -95,8 +95,9 @@ If there's a place for every rated team, nothing needs comparing. So `--top 8` g
 ## Fixtures and byes
 
 A line with both scores blank is a fixture, so the sheet can hold the whole season. One blank score
-is a mistake. A line with `Bye` on either side or both, under any spelling, is skipped, even if it's
-scored as a walkover, as in `Ash,3,Bye,0`. Any other mistake on such a line is still refused.
+is a mistake. A line with `Bye` on either side or both is skipped, even if it's scored as a
+walkover, as in `Ash,3,Bye,0`. Any other mistake on such a line is still refused. Only the name
+`Bye` is a bye, compared as teams' names are. So `BYE` is one, but `(Bye)` and `Bye week` are teams.
 
     Otters, , Herons,
     Moles, , Foxes, , neutral
@@ -131,6 +132,33 @@ move a rating or the home advantage a long way.
 The best fixture is the one to keep if pitches are short. It's the one that lets the most pairs of
 teams be compared, with an unrated team as a group of one. If no fixture joins two groups, it's the
 one whose teams are most weakly linked, whether or not they've met.
+
+## Headings and mistakes
+
+The words in this section are compared as teams' names are, so case doesn't matter. A row is a
+heading, and is skipped wherever it is, just if its cells are:
+
+1. `home` or `home team`
+2. `home score` or blank
+3. `away` or `away team`
+4. `away score` or blank
+5. `venue`, blank or absent
+
+So `Home,,Away,` is a heading, but `Home,1,Away,2` is a game and `Home,,Away,,neutral` is a fixture.
+**Any other row that's shaped like a match is read as one,** with no warning. That includes a totals
+row, and `Week 1,,12 Sept,`.
+
+Two kinds of name are mistakes, on either side of a game, a fixture or a bye:
+
+- **A ditto mark,** which is a name with nothing but quote marks and spaces. The quote marks are
+  `"`, `“`, `”`, `„`, `″`, `〃` and the four apostrophes below. A name such as `“Oak”` is fine, though
+  a stray straight quote is refused.
+- **`TBD`, `TBC` or `TBA`,** even on both sides. Name the team, or remove the line. `TBD United` is
+  a team.
+
+A mistake stops the run with its line number, and no report. If quotes make a row run over several
+lines, as a missing closing quote does, the row's first line is named. If the scores aren't UTF-8,
+that comes before any other mistake, and the line of the first bad byte is named.
 
 ## Which names are one team
 
@@ -168,7 +196,8 @@ as a return match. One loop is enough, so early in a season the figure can be fa
 The proofs are about the answers that the program works out, and hold whenever it prints a report.
 The steps before and after that are only tested:
 
-- Reading the scores and the N of `--top`, including skipping byes, with or without scores.
+- Reading the scores and the N of `--top`, apart from what's under **Names** below. That includes
+  skipping headings and byes, and the line that's named for a mistake.
 - Deciding which spellings are one team, and which of them is shown.
 - Writing the answers out as text, apart from what's under **Printing** below. So it's proved which
   teams get the playoff places, but only tested that the printed line names them. The same goes for
@@ -176,6 +205,9 @@ The steps before and after that are only tested:
 
 Proved:
 
+- **Names.** No game or fixture that's read has a team that the program recognizes as a ditto mark,
+  TBD, TBC or TBA. Recognizing them in every spelling, accepting other names, and refusing them on a
+  bye's line are only tested.
 - **Groups.** A chain of games links every two teams in a group. No team is listed twice, in one
   group or in two. Every game that was read is counted once, with its teams, scores and venue.
 - **Tables.** A group's table has each of its teams once, in order of rank. A team's rank is one
@@ -222,7 +254,8 @@ check fails. That the check never fails is only tested. It's proved that if it p
 The tests compare the whole report, apart from its padding, with that of a slow model that solves
 the textbook's equations and deletes each game in turn. They use generated leagues of up to 7 teams,
 14 games, 14 fixtures and 8 playoff places, in mixed spellings, with all four apostrophes. Other
-tests add byes to such leagues, and try names that look alike, direction marks, stray quotes and
-joined files. The remaining mistakes in the scores, and the padding, are tested on examples. The
-scripts in test/ run the built program on the examples above, on large leagues, and for exit codes 0
-to 3. They also check that 3,000 fixtures at most double the time for 200 teams with 3,000 games.
+tests add byes and every heading to such leagues, and try names that look alike, ditto marks,
+undecided teams, direction marks, stray quotes and joined files. Each kind of mistake is put among
+generated rows, to check the line that's named. The padding is tested on examples. The scripts in
+test/ run the built program on the reports above, on large leagues, and for exit codes 0 to 3. They
+also check that 3,000 fixtures at most double the time for 200 teams with 3,000 games.

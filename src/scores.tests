@@ -555,3 +555,15 @@ test "among sound rows, any mistake names the first line of its own row" (
     }
   }
 }
+
+test "any other row that's shaped like a match is read as one" {
+  expect parse("Ash,3,(Bye),0\nAsh,3,Bye week,0\nHome total,6,Away total,0\nWeek 1,,12 Sept,")
+    == Sheet {
+      results: [
+        game("Ash", 3, "(Bye)", 0),
+        game("Ash", 3, "Bye week", 0),
+        game("Home total", 6, "Away total", 0),
+      ],
+      fixtures: [Fixture { home: "Week 1", away: "12 Sept", is_neutral: false }],
+    }
+}
