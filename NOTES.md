@@ -52,10 +52,11 @@ None.
 - Text direction marks make no separate spelling, and a name with nothing else is blank.
 - A quoted cell with a line break and two or more commas is a mistake, since it's likely to be
   games that were caught between two stray quotes, such as ditto marks.
-- The first mistake stops the run, with no table. A byte that isn't UTF-8 comes before any other
-  mistake, and its own line is named even inside a row of several lines. An ignored mark between a
-  CR and its LF doesn't make them two line endings.
-- Blank rows and headings are skipped wherever they are. No games at all isn't a mistake.
+- The first mistake stops the run, with no table. For a byte that isn't UTF-8, its own line is
+  named, even inside a row of several lines.
+- An ignored mark between a CR and its LF doesn't make them two line endings.
+- Blank rows are skipped wherever they are. No games at all isn't a mistake.
+- A heading's cell counts as blank if it has only spaces and invisible characters.
 - Files may be joined. Byte-order marks are ignored wherever they are, and any line may end in LF,
   CR LF or CR.
 - Two identical lines are two games. If removing one would change a leader, it's listed once, as
