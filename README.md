@@ -186,7 +186,7 @@ advantage. The ratings and the advantage are those with the least sum of squared
 - **Results** is the team's average margin, with the home advantage taken out.
 - **Opposition** is the average rating of the teams that it faced, counting each game.
 - **Rating** is exactly their sum, though the rounded figures may be 0.01 apart. A rank such as `=2`
-  is an exact tie.
+  is an exact tie. Tied teams are in order of names, and the next ranks are skipped, as in 1, 1, 3.
 
 A schedule reveals a home advantage once it has a loop of games whose venues don't cancel out, such
 as a return match. One loop is enough, so early in a season the figure can be far off.
