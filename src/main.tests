@@ -38,8 +38,11 @@ test "a mistake in the scores exits with 1, and prints no table" with scenarios 
 
 test "a missing file or an unknown option exits with 2" with scenarios {
   with_tool(() => {
-    expect run_command("x")
-      == CommandResult { exit_code: 2, stderr: "ratings: \"x\": no such file or folder\n" }
+    expect run_command("missing.csv") == CommandResult {
+      exit_code: 2,
+      stderr: "ratings: \"missing.csv\": no such file or folder\n",
+    }
+
     expect run_command("--nonsense").exit_code == 2
     expect run_command("--help").stdout.contains("home team, home score")
   })
@@ -612,4 +615,181 @@ test "the first bad byte's line is named, ahead of any other mistake" (
       expect run_command("damaged.csv") == CommandResult { exit_code: 1, stderr }
     }
   })
+}
+
+test "with too few places for separate groups, nobody is named" with scenarios {
+  lines = "Ash,9,Elm,0; Yew,1,Oak,0; Oak,2,Fir,2; Ash,,Yew,"
+  expect_report("--top 4", lines, """
+    5 teams, 3 games, in 2 groups.
+    No chain of games links the groups, so teams in different groups can't be compared.
+    Home advantage: this schedule can't reveal one, so none is counted.
+
+    Group 1: 3 teams, 2 games
+    Rank  Team  Games  Rating  = Results  + Opposition
+       1  Yew       1   +0.67      +1.00         -0.33
+      =2  Fir       1   -0.33       0.00         -0.33
+      =2  Oak       2   -0.33      -0.50         +0.17
+
+    Group 2: 2 teams, 1 game
+    Rank  Team  Games  Rating  = Results  + Opposition
+       1  Ash       1   +4.50      +9.00         -4.50
+       2  Elm       1   -4.50      -9.00         +4.50
+
+    Playoff places can't be decided yet, since teams in different groups can't be compared.
+
+    Removing any one of these games would change a group's leader:
+      Yew 1, Oak 0  in group 1, Yew would have no games, and Fir and Oak would share the lead
+      Ash 9, Elm 0  in group 2, Ash and Elm would have no games
+
+    Best match to add: Oak v Ash
+      It joins groups 1 and 2, so 6 more pairs of teams could be compared.
+
+    Still to play: 1 fixture
+      Ash v Yew  no prediction
+    Once these are played, the league will be in 1 group.
+
+    Best fixture to play next: Ash v Yew
+      It lets 6 more pairs of teams be compared.
+
+    """)
+}
+
+test "with a place for everyone, separate groups are listed apart" with scenarios {
+  lines = "Ash,1,Bay,0; Cedar,1,Elm,0; Cedar,1,Elm,0; Fir,1,Oak,0; Oak,1,Yew,0; Cedar,,Oak,,neutral"
+  expect_report("--exact --top 7", lines, """
+    7 teams, 5 games, in 3 groups.
+    No chain of games links the groups, so teams in different groups can't be compared.
+    Home advantage: this schedule can't reveal one, so none is counted.
+
+    Group 1: 3 teams, 2 games
+    Rank  Team  Games  Rating  = Results  + Opposition
+       1  Fir       1      +1         +1             0
+       2  Oak       2       0          0             0
+       3  Yew       1      -1         -1             0
+
+    Group 2: 2 teams, 1 game
+    Rank  Team  Games  Rating  = Results  + Opposition
+       1  Ash       1    +1/2         +1          -1/2
+       2  Bay       1    -1/2         -1          +1/2
+
+    Group 3: 2 teams, 2 games
+    Rank  Team   Games  Rating  = Results  + Opposition
+       1  Cedar      2    +1/2         +1          -1/2
+       2  Elm        2    -1/2         -1          +1/2
+
+    Playoff places: every rated team, listed by group
+      Group 1: Fir, Oak and Yew
+      Group 2: Ash and Bay
+      Group 3: Cedar and Elm
+
+    Removing any one of these games would change a group's leader:
+      Fir 1, Oak 0  in group 1, Fir would have no games, and Oak would lead
+      Ash 1, Bay 0  in group 2, Ash and Bay would have no games
+
+    Best match to add: Oak v Cedar
+      It joins groups 1 and 3, so 6 more pairs of teams could be compared.
+      It's already a fixture.
+
+    Still to play: 1 fixture
+      Cedar v Oak (neutral)  no prediction
+    Once these are played, the league will be in 2 groups.
+
+    Best fixture to play next: Cedar v Oak (neutral)
+      It lets 6 more pairs of teams be compared.
+
+    """)
+}
+
+test "repeats are counted under any spelling, in games and in fixtures" with scenarios {
+  lines = "Ash,1,Elm,0; ASH,1,Elm,0; Ash,0,Elm,1; elm,,Ash,; Elm,,ASH,"
+  expect_report("", lines, """
+    2 teams, 3 games.
+    Home advantage: this schedule can't reveal one, so none is counted.
+
+    Rank  Team  Games  Rating  = Results  + Opposition
+       1  Ash       3   +0.17      +0.33         -0.17
+       2  Elm       3   -0.17      -0.33         +0.17
+
+    Removing any one of these games would change the leader:
+      Ash 1, Elm 0 (any one of 2)  Ash and Elm would share the lead
+
+    There's no unplayed match to suggest, since every two teams have met.
+
+    Still to play: 2 fixtures
+      Elm v Ash (2 times)  Ash by 0.33
+    Once these are played, the league will be in 1 group.
+
+    Best fixture to play next: Elm v Ash
+      No fixture's teams are more weakly linked.
+
+    """)
+}
+
+test "a game that would change two groups' leaders has a line for each" with scenarios {
+  lines = "Ash,2,Elm,0; Elm,2,Ash,1; Fir,1,Oak,0; Fir,2,Oak,1"
+  expect_report("--exact", lines, """
+    4 teams, 4 games, in 2 groups.
+    No chain of games links the groups, so teams in different groups can't be compared.
+    Home advantage: +3/2 a game, which is taken out of the results.
+
+    Group 1: 2 teams, 2 games
+    Rank  Team  Games  Rating  = Results  + Opposition
+       1  Ash       2    +1/4       +1/2          -1/4
+       2  Elm       2    -1/4       -1/2          +1/4
+
+    Group 2: 2 teams, 2 games
+    Rank  Team  Games  Rating  = Results  + Opposition
+       1  Oak       2    +1/4       +1/2          -1/4
+       2  Fir       2    -1/4       -1/2          +1/4
+
+    Removing any one of these games would change a group's leader:
+      Ash 2, Elm 0  in group 1, Elm would lead
+                    in group 2, Fir would lead
+      Elm 2, Ash 1  in group 2, Fir would lead
+
+    Best match to add: Ash v Fir
+      It joins groups 1 and 2, so 4 more pairs of teams could be compared.
+
+    """)
+}
+
+test "joined files are rated, with names that are only near a bye or a heading" with scenarios {
+  lines = "\u{feff}\"Elm, Old\",3,(Bye),0\r\n,,,\r\n"
+    + "\u{feff}Bye week,1,\"Elm, Old\",1,Neutral\rWeek 1,,12 Sept,\r"
+  expect_report("", lines, """
+    3 teams, 2 games.
+    Home advantage: this schedule can't reveal one, so none is counted.
+
+    Rank  Team      Games  Rating  = Results  + Opposition
+      =1  Bye week      1   +1.00       0.00         +1.00
+      =1  Elm, Old      2   +1.00      +1.50         -0.50
+       3  (Bye)         1   -2.00      -3.00         +1.00
+
+    Removing any one of these games would change the leader:
+      Bye week 1, Elm, Old 1 (neutral)  Bye week would have no games, and Elm, Old would lead
+
+    Best match to add: (Bye) v Bye week
+      Of the teams that haven't met, no two are more weakly linked.
+
+    No games yet, so not rated: 12 Sept and Week 1
+
+    Still to play: 1 fixture
+      Week 1 v 12 Sept  no prediction
+    Once these are played, the league will be in 2 groups.
+
+    Best fixture to play next: Week 1 v 12 Sept
+      It lets 1 more pair of teams be compared.
+
+    """)
+}
+
+test "a bye's scores are checked, and then its venue" with scenarios {
+  expect_mistake(
+    "Ash,3,Elm,0; Bye,x,Bye,0,away",
+    "line 2: a score must be a whole number, 0 or more",
+  )
+  expect_mistake(
+    "Ash,3,Elm,0; ; Ash,,Bye,,away",
+    `line 3: the fifth cell must be "neutral" or blank`,
+  )
 }

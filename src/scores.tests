@@ -567,3 +567,23 @@ test "any other row that's shaped like a match is read as one" {
       fixtures: [Fixture { home: "Week 1", away: "12 Sept", is_neutral: false }],
     }
 }
+
+// Each row mends the mistake that was named in the row above, and keeps those that are checked
+// later.
+test "of several mistakes in a row, the first to be checked is named" {
+  expect mistake("\",\n,\",x,TBD,,away,x") == "1: {Problem.runaway_quote.message}"
+  expect mistake(",x,TBD,,away,x") == "1: {Problem.wrong_cell_count.message}"
+  expect mistake(",x,TBD,,away") == "1: {Problem.blank_name.message}"
+  expect mistake("”,x,TBD,,away") == "1: {Problem.ditto_mark.message}"
+  expect mistake("A\u{1b},x,TBD,,away") == "1: {Problem.unsafe_name.message}"
+  expect mistake("Ash,x,TBD,,away") == "1: {Problem.undecided_team.message}"
+  expect mistake("Ash,x,ASH,,away") == "1: {Problem.plays_itself.message}"
+
+  (home, away) = each(("Ash", "Elm"), ("Ash", "Bye"), ("Bye", "Elm"), ("Bye", "Bye"))
+  huge = "9223372036854775808"
+  expect mistake("{home},x,{away},,away") == "1: {Problem.one_blank_score.message}"
+  expect mistake("{home},x,{away},{huge},away") == "1: {Problem.bad_score.message}"
+  expect mistake("{home},{huge},{away},x,away") == "1: {Problem.huge_score.message}"
+  expect mistake("{home},1,{away},x,away") == "1: {Problem.bad_score.message}"
+  expect mistake("{home},1,{away},0,away") == "1: {Problem.bad_venue.message}"
+}
