@@ -1,5 +1,5 @@
+import ./analysis { Analysis }
 import ./samples { Draws, groups_in, results_of }
-import ./solver { Solution }
 
 // Checks ratings and a home advantage, given in halves, for a league of one group.
 fn passes(
@@ -39,7 +39,6 @@ test "the check refuses to call a home advantage of zero unknown" {
 }
 
 test "the solver's answer always passes" (draws: Draws) {
-  league = groups.split(results_of(draws))
-  ratings = solver.combine(league.map(group => Solution(group, solver.invert_schedule(group))))
-  expect Fit.checked(league, ratings) is not none
+  solved = Analysis.of(results_of(draws)).solved  // This would panic if the check failed.
+  expect Fit.checked(solved.league, solved.ratings) is not none
 }

@@ -1,8 +1,8 @@
 // Picks the fixture that would best connect the league, by the gaps that next_match describes.
+import ./analysis { Analysis }
 import ./exact { Fraction }
 import ./fixtures { Listing, Team }
 import ./groups { Group }
-import ./matrix { Inverse }
 import ./next_match
 
 // `new_pairs` is how many more pairs of teams could be compared, so it's 0 within a group.
@@ -28,22 +28,18 @@ fn average_gap(team: Team, averages: [List<Fraction>]) -> Fraction {
   if team.member is some(member) { averages[member.group][member.team] } else { Fraction.zero() }
 }
 
-fn Merit.of(
-  listing: Listing,
-  league: [Group],
-  inverses: [Inverse],
-  averages: [List<Fraction>],
-) -> Merit {
-  claim result.new_pairs == pairs_joined(listing, league)
+fn Merit.of(listing: Listing, analysis: Analysis, averages: [List<Fraction>]) -> Merit {
+  claim result.new_pairs == pairs_joined(listing, analysis.solved.league)
 
   if listing.home.member is some(home)
       and listing.away.member is some(away)
       and home.group == away.group {
-    inverse = inverses[home.group]
+    inverse = analysis.inverses[home.group]
     numerator = next_match.gap(inverse, home.team, away.team)
     return Merit { new_pairs: 0, gap: Fraction { numerator, denominator: inverse.determinant } }
   }
 
+  league = analysis.solved.league
   Merit {
     new_pairs: group_size(listing.home, league) * group_size(listing.away, league),
     gap: average_gap(listing.home, averages).add(average_gap(listing.away, averages)),
@@ -64,20 +60,24 @@ pub spec fn pairs_joined(listing: Listing, league: [Group]) -> Int {
   linked_count(listing.home, league) * linked_count(listing.away, league)
 }
 
-// Returns the first listed if several tie. `inverses` has an item for each of the league's groups.
-pub fn choose(listings: [Listing], league: [Group], inverses: [Inverse]) -> Choice {
+// Returns the first listed if several tie.
+pub fn choose(listings: [Listing], analysis: Analysis) -> Choice {
   require listings.size > 0
 
   // It's one of the fixtures, and no other would let more pairs be compared.
-  claim listings.has(result.listing) and result.new_pairs == pairs_joined(result.listing, league)
-  claim every other in listings { pairs_joined(other, league) <= result.new_pairs }
+  claim listings.has(result.listing)
+    and result.new_pairs == pairs_joined(result.listing, analysis.solved.league)
+  claim every other in listings {
+    pairs_joined(other, analysis.solved.league) <= result.new_pairs
+  }
 
+  league = analysis.solved.league
   averages = List.filled_by(league.size, at => {
     size = league[at].teams.size
-    List.filled_by(size, team => next_match.average_gap(inverses[at], team, size))
+    List.filled_by(size, team => next_match.average_gap(analysis.inverses[at], team, size))
   })
 
-  merits = listings.map(listing => Merit.of(listing, league, inverses, averages))
+  merits = listings.map(listing => Merit.of(listing, analysis, averages))
   var best = 0
   for at, merit in merits {
     invariant every done in 0..at { merits[done].new_pairs <= merits[best].new_pairs }

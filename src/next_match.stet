@@ -4,6 +4,7 @@
 // resistance if each game is a wire of one ohm, which is also the variance of the difference
 // between their ratings, in units of one game's, when the home advantage is known.
 import big { Integer }
+import ./analysis { Analysis }
 import ./exact { Fraction }
 import ./groups { Group, Member, is_member }
 import ./matrix { Inverse }
@@ -148,9 +149,10 @@ fn best_outside(all: [Candidate], excluded: Size?) -> Candidate {
   best else panic("there's another group")
 }
 
-// `inverses` has an item for each of the league's groups.
-pub fn suggest(league: [Group], inverses: [Inverse]) -> Suggestion {
-  require league.size > 0
+pub fn suggest(analysis: Analysis) -> Suggestion {
+  require analysis.solved.league.size > 0
+
+  spec league = analysis.solved.league
   claim (result is :join_groups(_, _)) == (league.size > 1)
   claim (result is :all_have_met) == (league.size == 1 and have_all_met(league[0]))
   claim if result is :weakest_link(pair) { is_unplayed(league[0], pair.first, pair.second) }
@@ -166,8 +168,8 @@ pub fn suggest(league: [Group], inverses: [Inverse]) -> Suggestion {
     }
   }
 
-  if league.size == 1 {
-    return if weakest_link(league[0], inverses[0]) is some(pair) {
+  if analysis.solved.league is [only] {
+    return if weakest_link(only, analysis.inverses[0]) is some(pair) {
       :weakest_link(pair)
     } else {
       :all_have_met
@@ -175,7 +177,7 @@ pub fn suggest(league: [Group], inverses: [Inverse]) -> Suggestion {
   }
 
   var all = List<Candidate>()
-  for at, group in league {
+  for at, group in analysis.solved.league {
     invariant every each in all {
       is_member(league, each.member) and each.group_size == league[each.member.group].teams.size
     }
@@ -184,7 +186,7 @@ pub fn suggest(league: [Group], inverses: [Inverse]) -> Suggestion {
       any each in all { each.member.group == done }
     }
 
-    all.append(candidates(group, at, inverses[at]))
+    all.append(candidates(group, at, analysis.inverses[at]))
   }
 
   best = best_outside(all, none).member

@@ -1,14 +1,11 @@
 import ./model
 import ./samples { Draws, results_in, results_of }
 import ./scores { Result }
-import ./solver
 
 fn suggested(results: [Result]) -> List<Text>? {
-  league = groups.split(results)
-  var names: List<Text> = match suggest(
-    league,
-    league.map(group => solver.invert_schedule(group)),
-  ) {
+  analysis = Analysis.of(results)
+  league = analysis.solved.league
+  var names: List<Text> = match suggest(analysis) {
     :all_have_met => return none
     :weakest_link(pair) => [league[0].teams[pair.first], league[0].teams[pair.second]]
     :join_groups(a, b) => [league[a.group].teams[a.team], league[b.group].teams[b.team]]

@@ -1,6 +1,7 @@
 // Finds the single games whose removal would change who leads a group.
 import big { Integer }
 import parallel
+import ./analysis { Analysis }
 import ./fit { Fit }
 import ./groups { Game, Group }
 import ./matrix { Inverse }
@@ -212,13 +213,14 @@ fn find_in_group(
   tried.filter(game => not game.changes.is_empty())
 }
 
-// `inverses` and `solutions` have an item for each of the league's groups.
-pub fn find(solved: Fit, inverses: [Inverse], solutions: [Solution]) -> List<PivotalGame> {
+pub fn find(analysis: Analysis) -> List<PivotalGame> {
+  solved = analysis.solved
+  solutions = analysis.solutions
   evidence = Evidence.of(solutions)
   currents = List.filled_by(solved.league.size, at => Current(solved, at, solutions[at], evidence))
   var found = List<PivotalGame>()
   for at, group in solved.league {
-    found.append(find_in_group(group, currents[at], inverses[at], currents))
+    found.append(find_in_group(group, currents[at], analysis.inverses[at], currents))
   }
 
   found

@@ -1,17 +1,10 @@
 import ./model
 import ./samples { Draws, results_in, results_of }
 
-fn find_in(league: [Group]) -> List<PivotalGame> {
-  inverses = league.map(group => solver.invert_schedule(group))
-  solutions = List.filled_by(league.size, at => Solution(league[at], inverses[at]))
-  solved = Fit.checked(league, solver.combine(solutions)) else panic("the solver is right")
-  find(solved, inverses, solutions)
-}
-
 // Deletes each game in turn, and has the model solve what's left from the start.
 fn expect_matches_model(results: [Result]) {
-  league = groups.split(results)
-  found = find_in(league)
+  analysis = Analysis.of(results)
+  found = find(analysis)
   before = model.leaders(results)
   expect found.all(game => results.has(game.entered))
   for i, entered in results {
@@ -24,7 +17,7 @@ fn expect_matches_model(results: [Result]) {
 
     var told = copy before
     for change in game.changes {
-      teams = league[change.group].teams
+      teams = analysis.solved.league[change.group].teams
       expect before.filter(team => teams.has(team)) != after.filter(team => teams.has(team))
       expect change.dropped.sorted()
         == teams.filter(team => not model.teams(rest).has(team)).sorted()
@@ -42,7 +35,7 @@ fn expect_matches_model(results: [Result]) {
 fn changes_in(text: Str) -> List<Text> {
   results = results_in(text)
   expect_matches_model(results)
-  find_in(groups.split(results)).flat_map(game => {
+  find(Analysis.of(results)).flat_map(game => {
     game.changes.map(change => {
       "{game.entered.home}{game.entered.away}: {change.leaders.map(names => names.join("=")).join("/")}"
     })

@@ -1,7 +1,7 @@
-import ./samples { groups_in, solved_league }
+import ./samples { analysis_in }
 
 fn picked(games: Str, places: Places) -> Text {
-  solved = solved_league(groups_in(games))
+  solved = analysis_in(games).solved
   teams = solved.league[0].teams
   match select(solved, places) {
     :everyone => "everyone"

@@ -1,16 +1,16 @@
 // Puts the league's report into words.
 import unicode
+import ./analysis { Analysis }
 import ./exact { Fraction }
 import ./fit { Fit }
 import ./fixtures { Listing }
 import ./groups { Group, Member }
-import ./matrix { Inverse }
 import ./next_fixture { Choice }
 import ./next_match { Suggestion }
 import ./pivotal { Change, PivotalGame }
 import ./playoffs { Places }
 import ./scores { Fixture, Result, Sheet }
-import ./solver { Solution }
+import ./solver
 import ./standings { Standing }
 
 pub type Precision = rounded | exact
@@ -260,59 +260,50 @@ fn best_fixture(choice: Choice) -> Text {
 }
 
 // All that the played games show.
-type Findings {
-  solved: Fit,
-  pivotal: List<PivotalGame>,
-  suggestion: Suggestion,
-  inverses: List<Inverse>,
-}
+type Findings { analysis: Analysis, pivotal: List<PivotalGame>, suggestion: Suggestion }
 
 fn Findings.of(results: [Result]) -> Findings {
-  claim result.solved.league == groups.league_of(results)
-  claim result.solved.league.is_empty() == results.is_empty()
+  claim result.analysis == Analysis.of(results)
 
-  league = groups.league_of(results)
-  inverses = league.map(group => solver.invert_schedule(group))
-  solutions = List.filled_by(league.size, at => Solution(league[at], inverses[at]))
-  solved =
-    Fit.checked(league, solver.combine(solutions)) else panic("the solver finds the best fit")
+  analysis = Analysis.of(results)
   Findings {
-    pivotal: pivotal.find(solved, inverses, solutions),
-    suggestion: if solved.league.is_empty() {
-      :all_have_met
-    } else {
-      next_match.suggest(solved.league, inverses)
-    },
-    solved,
-    inverses,
+    pivotal: pivotal.find(analysis),
+    suggestion: if results.is_empty() { :all_have_met } else { next_match.suggest(analysis) },
+    analysis,
   }
 }
 
 fn Findings.sections(self, precision: Precision, top: Places?) -> List<Text> {
   // Each group's table is there once, in order, after the summary.
-  claim result.size == @solved.league.size + if top is none { 3 } else { 4 }
-  claim every at in 0..@solved.league.size { result[at + 1] == group_table(@solved, at, precision) }
+  claim result.size == @analysis.solved.league.size + if top is none { 3 } else { 4 }
+  claim every at in 0..@analysis.solved.league.size {
+    result[at + 1] == group_table(@analysis.solved, at, precision)
+  }
 
   // Any playoff places come next, and the last two sections don't depend on them.
   claim result[0].bytes
-    == summary(@solved.league).bytes + home_advantage(@solved.ratings, precision).bytes
-  claim if top is some(places) { result[result.size - 3] == playoff_places(@solved, places) }
-  claim result[result.size - 2] == pivotal_games(@pivotal, @solved.league.size)
-  claim result[result.size - 1] == best_match(@suggestion, @solved.league)
+    == summary(@analysis.solved.league).bytes
+      + home_advantage(@analysis.solved.ratings, precision).bytes
+  claim if top is some(places) {
+    result[result.size - 3] == playoff_places(@analysis.solved, places)
+  }
 
-  league = @solved.league
-  var sections: List<Text> = [summary(league) + home_advantage(@solved.ratings, precision)]
-  for at in 0..league.size { sections.push(group_table(@solved, at, precision)) }
-  if top is some(places) { sections.push(playoff_places(@solved, places)) }
+  claim result[result.size - 2] == pivotal_games(@pivotal, @analysis.solved.league.size)
+  claim result[result.size - 1] == best_match(@suggestion, @analysis.solved.league)
+
+  league = @analysis.solved.league
+  var sections: List<Text> = [summary(league) + home_advantage(@analysis.solved.ratings, precision)]
+  for at in 0..league.size { sections.push(group_table(@analysis.solved, at, precision)) }
+  if top is some(places) { sections.push(playoff_places(@analysis.solved, places)) }
   sections.push(pivotal_games(@pivotal, league.size))
   sections.push(best_match(@suggestion, league))
   sections
 }
 
 fn Findings.on_games(self, precision: Precision, top: Places?) -> Text {
-  claim @solved.league.is_empty() or result.bytes == @sections(precision, top).join("\n")
+  claim @analysis.solved.league.is_empty() or result.bytes == @sections(precision, top).join("\n")
 
-  if @solved.league.is_empty() {
+  if @analysis.solved.league.is_empty() {
     return "No games have been played, so there's nothing to rate.\n"
   }
 
@@ -324,7 +315,7 @@ fn Findings.on_fixtures(self, to_play: [Fixture], precision: Precision) -> Text 
   claim if to_play.is_empty() { result.is_empty() }
 
   if to_play.is_empty() { return "" }
-  listings = fixtures.list(to_play, @solved.league)
+  listings = fixtures.list(to_play, @analysis.solved.league)
   var output = ""
   if is_scheduled(@suggestion, listings) { output += "  It's already a fixture.\n" }
 
@@ -333,8 +324,8 @@ fn Findings.on_fixtures(self, to_play: [Fixture], precision: Precision) -> Text 
     output += "\nNo games yet, so not rated: {listed(unrated)}\n"
   }
 
-  choice = next_fixture.choose(listings, @solved.league, @inverses)
-  output + "\n{still_to_play(listings, @solved, precision)}\n{best_fixture(choice)}"
+  choice = next_fixture.choose(listings, @analysis)
+  output + "\n{still_to_play(listings, @analysis.solved, precision)}\n{best_fixture(choice)}"
 }
 
 // Returns everything that the command prints. The lines are sorted first, so that nothing after
@@ -368,14 +359,17 @@ pub proof fn top_only_adds(sheet: Sheet, precision: Precision, places: Places) {
   require not sheet.results.is_empty()
   claim if text(sheet, precision, none) returns plain
       and text(sheet, precision, places) returns whole
-      and playoff_places(Findings.of(sheet.results.sorted()).solved, places) returns section {
+      and playoff_places(
+        Findings.of(sheet.results.sorted()).analysis.solved,
+        places,
+      ) returns section {
     is_inserted(whole.bytes, plain.bytes, section.bytes + "\n".bytes)
   }
 
   findings = Findings.of(sheet.results.sorted())
   without = findings.sections(precision, none)
   having = findings.sections(precision, places)
-  at = findings.solved.league.size + 1
+  at = findings.analysis.solved.league.size + 1
   prove without[..at] == having[..at]
   opening = without[..at].join("\n") + "\n".bytes
   closing = without[at].bytes + "\n".bytes + without[at + 1].bytes

@@ -1,8 +1,7 @@
 // Leagues for tests, written out or generated.
-import ./fit { Fit }
+import ./analysis { Analysis }
 import ./groups { Group }
 import ./scores { Fixture, Result, Sheet }
-import ./solver { Solution }
 
 // With few teams and low scores, ties, repeated games and separate groups all come up often.
 pub type TeamNumber = Int where 0 <= it <= 6
@@ -43,10 +42,7 @@ pub fn results_in(text: Str) -> List<Result> { sheet_in(text).results }
 
 pub fn groups_in(text: Str) -> List<Group> { groups.split(results_in(text)) }
 
-pub fn solved_league(league: [Group]) -> Fit {
-  ratings = solver.combine(league.map(group => Solution(group, solver.invert_schedule(group))))
-  Fit.checked(league, ratings) else panic("the solver is right")
-}
+pub fn analysis_in(text: Str) -> Analysis { Analysis.of(results_in(text)) }
 
 // Ways to type the start of a team's name, and how each is read.
 pub table Spelling | typed: Str       | spelled: Str {

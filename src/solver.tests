@@ -1,10 +1,11 @@
+import ./analysis { Analysis }
 import ./model { Ratio, Solved, big_ratio, ratio }
 import ./samples { Draws, results_in, results_of }
 import ./scores { Result }
 
 fn solve(results: [Result]) -> Solved {
-  league = groups.split(results)
-  by_name(league, combine(league.map(group => Solution(group, invert_schedule(group)))))
+  solved = Analysis.of(results).solved
+  by_name(solved.league, solved.ratings)
 }
 
 fn by_name(league: [Group], found: Ratings) -> Solved {
@@ -58,20 +59,19 @@ test "agrees with the textbook's equations" (draws: Draws) {
 test "taking a game out gives the exact ratings that solving without it does" (draws: Draws) {
   set_time_limit(120s)
   results = results_of(draws)
-  league = groups.split(results)
-  solutions = league.map(group => Solution(group, invert_schedule(group)))
+  analysis = Analysis.of(results)
+  league = analysis.solved.league
   for at, group in league {
-    inverse = invert_schedule(group)
     for game in group.games {
       var rest = copy results
       rest.remove(results.find(game.entered) else panic("it was entered"))
       home_side = model.linked_to(rest, game.entered.home)
-      pull = pull_of(game, inverse, group.teams.size)
-      shortcut = solutions[at].without(game, pull)
+      pull = pull_of(game, analysis.inverses[at], group.teams.size)
+      shortcut = analysis.solutions[at].without(game, pull)
       expect (shortcut is not none) == home_side.has(game.entered.away)
 
       if shortcut is some(reduced) {
-        var updated = copy solutions
+        var updated = copy analysis.solutions
         updated[at] = reduced
         expect by_name(league, combine(updated)) == model.solve(rest)
       } else {

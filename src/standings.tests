@@ -1,9 +1,9 @@
-import ./groups
+import ./analysis { Analysis }
 import ./model { Ratio, big_ratio, ratio }
-import ./samples { Draws, groups_in, results_of, solved_league }
+import ./samples { Draws, analysis_in, results_of }
 
 fn ranks(text: Str) -> Text {
-  solved = solved_league(groups_in(text))
+  solved = analysis_in(text).solved
   of_group(solved, 0).map(row => "{row.rank} {solved.league[0].teams[row.team]}").join(", ")
 }
 
@@ -20,7 +20,7 @@ test "a difference that a float would lose still decides the rank" {
 test "each row agrees with the model" (draws: Draws) {
   results = results_of(draws)
   expected = model.solve(results)
-  solved = solved_league(groups.split(results))
+  solved = Analysis.of(results).solved
   for at, group in solved.league {
     rows = of_group(solved, at)
     expect rows.map(row => group.teams[row.team]).sorted() == group.teams.sorted()
