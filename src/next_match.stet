@@ -10,12 +10,8 @@ import ./groups { Group, Member, is_member }
 import ./matrix { Inverse }
 import ./scores
 
-pub data Pair { first: Size, second: Size }
-
-pub type Suggestion =
-  | join_groups(Member, Member)  // The two teams are in different groups.
-  | weakest_link(Pair)           // The two teams are in the league's only group.
-  | all_have_met
+// The two teams are in order of their groups, or of their names if they're in the same one.
+pub data Suggestion { first: Member, second: Member }
 
 // Returns the gap, times the inverse's determinant.
 pub fn gap(inverse: Inverse, a: Size, b: Size) -> Integer {
@@ -68,13 +64,18 @@ fn meetings(group: Group) -> Set<(Size, Size)> {
 }
 
 // Returns the two teams with the widest gap that haven't met, or the first by name if several tie.
-fn weakest_link(group: Group, inverse: Inverse) -> Pair? {
-  claim if result is some(pair) { is_unplayed(group, pair.first, pair.second) }
+fn weakest_link(group: Group, at: Size, inverse: Inverse) -> Suggestion? {
+  claim if result is some(found) {
+    found.first.group == at
+      and found.second.group == at
+      and is_unplayed(group, found.first.team, found.second.team)
+  }
+
   claim if result is none { have_all_met(group) }
 
   met = meetings(group)
   teams = group.alphabetical()
-  var weakest: Pair? = none, widest = Integer.from_int(0)
+  var weakest: (Size, Size)? = none, widest = Integer.from_int(0)
   for i, first in teams {
     invariant if weakest is none {
       every a in 0..i {
@@ -91,12 +92,16 @@ fn weakest_link(group: Group, inverse: Inverse) -> Pair? {
       if met.has((first, second)) { continue }
       width = gap(inverse, first, second)
       if weakest is none or width.compare(widest) > 0 {
-        (weakest, widest) = (Pair { first, second }, width)
+        (weakest, widest) = ((first, second), width)
       }
     }
   }
 
-  weakest
+  pair = try weakest
+  Suggestion {
+    first: Member { group: at, team: pair.0 },
+    second: Member { group: at, team: pair.1 },
+  }
 }
 
 // A team that could link its group to another, with its average gap to the teams of its own.
@@ -149,32 +154,32 @@ fn best_outside(all: [Candidate], excluded: Size?) -> Candidate {
   best else panic("there's another group")
 }
 
-pub fn suggest(analysis: Analysis) -> Suggestion {
+// Returns none if every two teams have met.
+pub fn suggest(analysis: Analysis) -> Suggestion? {
   require analysis.solved.league.size > 0
 
   spec league = analysis.solved.league
-  claim (result is :join_groups(_, _)) == (league.size > 1)
-  claim (result is :all_have_met) == (league.size == 1 and have_all_met(league[0]))
-  claim if result is :weakest_link(pair) { is_unplayed(league[0], pair.first, pair.second) }
-  claim if result is :join_groups(a, b) {
-    is_member(league, a) and is_member(league, b) and a.group != b.group
+  claim (result is none) == (league.size == 1 and have_all_met(league[0]))
+  claim if result is some(Suggestion { first, second }) {
+    is_member(league, first)
+      and is_member(league, second)
+      and if league.size == 1 {
+        is_unplayed(league[0], first.team, second.team)
+      } else {
+        first.group < second.group
+      }
   }
 
   // It joins the two largest groups, which lets the most pairs of teams be compared.
-  claim if result is :join_groups(a, b) {
-    every at in 0..league.size {
-      league[at].teams.size <= league[a.group].teams.size
-        and (at == a.group or league[at].teams.size <= league[b.group].teams.size)
+  claim if result is some(Suggestion { first, second }) {
+    every at, group in league {
+      at == first.group
+        or at == second.group
+        or group.teams.size <= min(league[first.group].teams.size, league[second.group].teams.size)
     }
   }
 
-  if analysis.solved.league is [only] {
-    return if weakest_link(only, analysis.inverses[0]) is some(pair) {
-      :weakest_link(pair)
-    } else {
-      :all_have_met
-    }
-  }
+  if analysis.solved.league is [only] { return weakest_link(only, 0, analysis.inverses[0]) }
 
   var all = List<Candidate>()
   for at, group in analysis.solved.league {
@@ -190,5 +195,10 @@ pub fn suggest(analysis: Analysis) -> Suggestion {
   }
 
   best = best_outside(all, none).member
-  :join_groups(best, best_outside(all, best.group).member)
+  other = best_outside(all, best.group).member
+  if best.group < other.group {
+    Suggestion { first: best, second: other }
+  } else {
+    Suggestion { first: other, second: best }
+  }
 }

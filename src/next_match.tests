@@ -4,15 +4,10 @@ import ./scores { Result }
 
 fn suggested(results: [Result]) -> List<Text>? {
   analysis = Analysis.of(results)
-  league = analysis.solved.league
-  var names: List<Text> = match suggest(analysis) {
-    :all_have_met => return none
-    :weakest_link(pair) => [league[0].teams[pair.first], league[0].teams[pair.second]]
-    :join_groups(a, b) => [league[a.group].teams[a.team], league[b.group].teams[b.team]]
-  }
-
-  names.sort()
-  names
+  found = try suggest(analysis)
+  [found.first, found.second]
+    .map(member => analysis.solved.league[member.group].teams[member.team])
+    .sorted()
 }
 
 fn match_for(text: Str) -> Text? {

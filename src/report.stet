@@ -4,7 +4,7 @@ import ./analysis { Analysis }
 import ./exact { Fraction }
 import ./fit { Fit }
 import ./fixtures { Listing }
-import ./groups { Group, Member }
+import ./groups { Group }
 import ./next_fixture { Choice }
 import ./next_match { Suggestion }
 import ./pivotal { Change, PivotalGame }
@@ -194,34 +194,19 @@ fn pivotal_games(games: [PivotalGame], group_count: Size) -> Text {
   "Removing any one of these games would change {leader}:\n" + unicode.format_table(cells, [])
 }
 
-fn best_match(suggestion: Suggestion, league: [Group]) -> Text {
-  match suggestion {
-    :all_have_met => "There's no unplayed match to suggest, since every two teams have met.\n"
-    :weakest_link(pair) => {
-      teams = league[0].teams
-      "Best match to add: {teams[pair.first]} v {teams[pair.second]}\n"
-        + "  Of the teams that haven't met, no two are more weakly linked.\n"
-    }
-    :join_groups(a, b) => {
-      (first, second) = if a.group < b.group { (a, b) } else { (b, a) }
-      (these, those) = (league[first.group].teams, league[second.group].teams)
-      "Best match to add: {these[first.team]} v {those[second.team]}\n"
-        + "  It joins groups {first.group + 1} and {second.group + 1}, "
-        + "so {these.size * those.size} more pairs of teams could be compared.\n"
-    }
+fn best_match(suggestion: Suggestion?, league: [Group]) -> Text {
+  Suggestion { first, second } =
+    suggestion else return "There's no unplayed match to suggest, since every two teams have met.\n"
+  (these, those) = (league[first.group].teams, league[second.group].teams)
+  var output = "Best match to add: {these[first.team]} v {those[second.team]}\n"
+  if first.group == second.group {
+    output += "  Of the teams that haven't met, no two are more weakly linked.\n"
+  } else {
+    output += "  It joins groups {first.group + 1} and {second.group + 1}, "
+    output += "so {these.size * those.size} more pairs of teams could be compared.\n"
   }
-}
 
-fn is_scheduled(suggestion: Suggestion, listings: [Listing]) -> Bool {
-  match suggestion {
-    :all_have_met => false
-    :weakest_link(pair) => fixtures.are_to_meet(
-      listings,
-      Member { group: 0, team: pair.first },
-      Member { group: 0, team: pair.second },
-    )
-    :join_groups(a, b) => fixtures.are_to_meet(listings, a, b)
-  }
+  output
 }
 
 fn matchup(listing: Listing) -> Text {
@@ -260,7 +245,7 @@ fn best_fixture(choice: Choice) -> Text {
 }
 
 // All that the played games show.
-type Findings { analysis: Analysis, pivotal: List<PivotalGame>, suggestion: Suggestion }
+type Findings { analysis: Analysis, pivotal: List<PivotalGame>, suggestion: Suggestion? }
 
 fn Findings.of(results: [Result]) -> Findings {
   claim result.analysis == Analysis.of(results)
@@ -268,7 +253,7 @@ fn Findings.of(results: [Result]) -> Findings {
   analysis = Analysis.of(results)
   Findings {
     pivotal: pivotal.find(analysis),
-    suggestion: if results.is_empty() { :all_have_met } else { next_match.suggest(analysis) },
+    suggestion: if results.is_empty() { none } else { next_match.suggest(analysis) },
     analysis,
   }
 }
@@ -317,7 +302,9 @@ fn Findings.on_fixtures(self, to_play: [Fixture], precision: Precision) -> Text 
   if to_play.is_empty() { return "" }
   listings = fixtures.list(to_play, @analysis.solved.league)
   var output = ""
-  if is_scheduled(@suggestion, listings) { output += "  It's already a fixture.\n" }
+  if @suggestion is some(found) and fixtures.are_to_meet(listings, found.first, found.second) {
+    output += "  It's already a fixture.\n"
+  }
 
   unrated = fixtures.unrated(listings).map(team => team.name)
   if not unrated.is_empty() {
