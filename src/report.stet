@@ -9,7 +9,7 @@ import ./next_fixture { Choice }
 import ./next_match { Suggestion }
 import ./pivotal { Change, PivotalGame }
 import ./playoffs { Places }
-import ./scores { Fixture, Result, Sheet }
+import ./scores { Sheet }
 import ./solver
 import ./standings { Standing }
 
@@ -194,19 +194,31 @@ fn pivotal_games(games: [PivotalGame], group_count: Size) -> Text {
   "Removing any one of these games would change {leader}:\n" + unicode.format_table(cells, [])
 }
 
-fn best_match(suggestion: Suggestion?, league: [Group]) -> Text {
+fn match_to_add(suggestion: Suggestion?, league: [Group]) -> Text {
   Suggestion { first, second } =
     suggestion else return "There's no unplayed match to suggest, since every two teams have met.\n"
   (these, those) = (league[first.group].teams, league[second.group].teams)
-  var output = "Best match to add: {these[first.team]} v {those[second.team]}\n"
+  heading = "Best match to add: {these[first.team]} v {those[second.team]}\n"
   if first.group == second.group {
-    output += "  Of the teams that haven't met, no two are more weakly linked.\n"
-  } else {
-    output += "  It joins groups {first.group + 1} and {second.group + 1}, "
-    output += "so {these.size * those.size} more pairs of teams could be compared.\n"
+    return heading + "  Of the teams that haven't met, no two are more weakly linked.\n"
   }
 
-  output
+  heading
+    + "  It joins groups {first.group + 1} and {second.group + 1}, "
+    + "so {these.size * those.size} more pairs of teams could be compared.\n"
+}
+
+// This section has to come last of those on the games, so that the report still begins with what
+// the games alone would give.
+fn best_match(suggestion: Suggestion?, league: [Group], listings: [Listing]) -> Text {
+  // The fixtures can only add to its end.
+  claim match_to_add(suggestion, league) returns _
+  claim match_to_add(suggestion, league).bytes.is_prefix_of(result.bytes)
+  claim if listings.is_empty() { result == match_to_add(suggestion, league) }
+
+  is_scheduled =
+    suggestion is some(found) and fixtures.are_to_meet(listings, found.first, found.second)
+  match_to_add(suggestion, league) + if is_scheduled { "  It's already a fixture.\n" } else { "" }
 }
 
 fn matchup(listing: Listing) -> Text {
@@ -244,86 +256,83 @@ fn best_fixture(choice: Choice) -> Text {
   heading + "  It lets {choice.new_pairs.with_noun("more pair")} of teams be compared.\n"
 }
 
-// All that the played games show.
-type Findings { analysis: Analysis, pivotal: List<PivotalGame>, suggestion: Suggestion? }
+fn game_sections(
+  analysis: Analysis,
+  listings: [Listing],
+  precision: Precision,
+  top: Places?,
+) -> List<Text> {
+  require analysis.solved.league.size > 0
 
-fn Findings.of(results: [Result]) -> Findings {
-  claim result.analysis == Analysis.of(results)
-
-  analysis = Analysis.of(results)
-  Findings {
-    pivotal: pivotal.find(analysis),
-    suggestion: if results.is_empty() { none } else { next_match.suggest(analysis) },
-    analysis,
-  }
-}
-
-fn Findings.sections(self, precision: Precision, top: Places?) -> List<Text> {
   // Each group's table is there once, in order, after the summary.
-  claim result.size == @analysis.solved.league.size + if top is none { 3 } else { 4 }
-  claim every at in 0..@analysis.solved.league.size {
-    result[at + 1] == group_table(@analysis.solved, at, precision)
+  spec group_count = analysis.solved.league.size
+  claim result.size == group_count + if top is none { 3 } else { 4 }
+  claim every at in 0..group_count {
+    result[at + 1] == group_table(analysis.solved, at, precision)
   }
 
   // Any playoff places come next, and the last two sections don't depend on them.
   claim result[0].bytes
-    == summary(@analysis.solved.league).bytes
-      + home_advantage(@analysis.solved.ratings, precision).bytes
+    == summary(analysis.solved.league).bytes
+      + home_advantage(analysis.solved.ratings, precision).bytes
   claim if top is some(places) {
-    result[result.size - 3] == playoff_places(@analysis.solved, places)
+    result[result.size - 3] == playoff_places(analysis.solved, places)
   }
 
-  claim result[result.size - 2] == pivotal_games(@pivotal, @analysis.solved.league.size)
-  claim result[result.size - 1] == best_match(@suggestion, @analysis.solved.league)
+  claim result[result.size - 2] == pivotal_games(pivotal.find(analysis), group_count)
+  claim result[result.size - 1]
+    == best_match(next_match.suggest(analysis), analysis.solved.league, listings)
 
-  league = @analysis.solved.league
-  var sections: List<Text> = [summary(league) + home_advantage(@analysis.solved.ratings, precision)]
-  for at in 0..league.size { sections.push(group_table(@analysis.solved, at, precision)) }
-  if top is some(places) { sections.push(playoff_places(@analysis.solved, places)) }
-  sections.push(pivotal_games(@pivotal, league.size))
-  sections.push(best_match(@suggestion, league))
+  // These let a proof about the whole report use the claims of `best_match`.
+  claim next_match.suggest(analysis) returns _
+  claim best_match(next_match.suggest(analysis), analysis.solved.league, listings) returns _
+
+  solved = analysis.solved
+  var sections: List<Text> = [summary(solved.league) + home_advantage(solved.ratings, precision)]
+  for at in 0..solved.league.size { sections.push(group_table(solved, at, precision)) }
+  if top is some(places) { sections.push(playoff_places(solved, places)) }
+  sections.push(pivotal_games(pivotal.find(analysis), solved.league.size))
+  sections.push(best_match(next_match.suggest(analysis), solved.league, listings))
   sections
 }
 
-fn Findings.on_games(self, precision: Precision, top: Places?) -> Text {
-  claim @analysis.solved.league.is_empty() or result.bytes == @sections(precision, top).join("\n")
+fn on_games(analysis: Analysis, listings: [Listing], precision: Precision, top: Places?) -> Text {
+  claim analysis.solved.league.is_empty()
+    or result.bytes == game_sections(analysis, listings, precision, top).join("\n")
 
-  if @analysis.solved.league.is_empty() {
+  if analysis.solved.league.is_empty() {
     return "No games have been played, so there's nothing to rate.\n"
   }
 
-  @sections(precision, top).join("\n")
+  game_sections(analysis, listings, precision, top).join("\n")
 }
 
-// This follows the report of the games, so its first line can add to the best match's section.
-fn Findings.on_fixtures(self, to_play: [Fixture], precision: Precision) -> Text {
-  claim if to_play.is_empty() { result.is_empty() }
+fn on_fixtures(analysis: Analysis, listings: [Listing], precision: Precision) -> Text {
+  claim if listings.is_empty() { result.is_empty() }
 
-  if to_play.is_empty() { return "" }
-  listings = fixtures.list(to_play, @analysis.solved.league)
+  if listings.is_empty() { return "" }
   var output = ""
-  if @suggestion is some(found) and fixtures.are_to_meet(listings, found.first, found.second) {
-    output += "  It's already a fixture.\n"
-  }
-
   unrated = fixtures.unrated(listings).map(team => team.name)
   if not unrated.is_empty() {
     output += "\nNo games yet, so not rated: {listed(unrated)}\n"
   }
 
-  choice = next_fixture.choose(listings, @analysis)
-  output + "\n{still_to_play(listings, @analysis.solved, precision)}\n{best_fixture(choice)}"
+  choice = next_fixture.choose(listings, analysis)
+  output + "\n{still_to_play(listings, analysis.solved, precision)}\n{best_fixture(choice)}"
 }
 
 // Returns everything that the command prints. The lines are sorted first, so that nothing after
 // that can depend on their order. `top` is the number of playoff places, if they're to be named.
 pub fn text(sheet: Sheet, precision: Precision, top: Places? = none) -> Text {
+  spec analyzed = Analysis.of(sheet.results.sorted())
+  spec to_play = fixtures.list(sheet.fixtures.sorted(), analyzed.solved.league)
   claim result.bytes
-    == Findings.of(sheet.results.sorted()).on_games(precision, top).bytes
-      + Findings.of(sheet.results.sorted()).on_fixtures(sheet.fixtures.sorted(), precision).bytes
+    == on_games(analyzed, to_play, precision, top).bytes
+      + on_fixtures(analyzed, to_play, precision).bytes
 
-  findings = Findings.of(sheet.results.sorted())
-  findings.on_games(precision, top) + findings.on_fixtures(sheet.fixtures.sorted(), precision)
+  analysis = Analysis.of(sheet.results.sorted())
+  listings = fixtures.list(sheet.fixtures.sorted(), analysis.solved.league)
+  on_games(analysis, listings, precision, top) + on_fixtures(analysis, listings, precision)
 }
 
 pub proof fn order_is_ignored(sheet: Sheet, shuffled: Sheet, precision: Precision, top: Places?) {
@@ -339,6 +348,22 @@ pub proof fn fixtures_only_add(sheet: Sheet, trimmed: Sheet, precision: Precisio
       and text(sheet, precision, top) returns whole {
     opening.bytes.is_prefix_of(whole.bytes)
   }
+
+  if Analysis.of(sheet.results.sorted()) returns analysis
+      and not analysis.solved.league.is_empty()
+      and fixtures.list(trimmed.fixtures.sorted(), analysis.solved.league) returns no_listings
+      and fixtures.list(sheet.fixtures.sorted(), analysis.solved.league) returns listings
+      and game_sections(analysis, no_listings, precision, top) returns without
+      and game_sections(analysis, listings, precision, top) returns having {
+    // Only the last section, the best match's, can differ, and only by growing.
+    last = without.size - 1
+    prove no_listings.is_empty()
+    prove without[..last] == having[..last]
+    prove without[last].bytes.is_prefix_of(having[last].bytes)
+    prove without.join("\n") == without[..last].join("\n") + "\n".bytes + without[last].bytes
+    prove having.join("\n") == without[..last].join("\n") + "\n".bytes + having[last].bytes
+    prove without.join("\n").is_prefix_of(having.join("\n"))
+  }
 }
 
 // The playoff places only add their section, and the blank line after it.
@@ -346,23 +371,21 @@ pub proof fn top_only_adds(sheet: Sheet, precision: Precision, places: Places) {
   require not sheet.results.is_empty()
   claim if text(sheet, precision, none) returns plain
       and text(sheet, precision, places) returns whole
-      and playoff_places(
-        Findings.of(sheet.results.sorted()).analysis.solved,
-        places,
-      ) returns section {
+      and playoff_places(Analysis.of(sheet.results.sorted()).solved, places) returns section {
     is_inserted(whole.bytes, plain.bytes, section.bytes + "\n".bytes)
   }
 
-  findings = Findings.of(sheet.results.sorted())
-  without = findings.sections(precision, none)
-  having = findings.sections(precision, places)
-  at = findings.analysis.solved.league.size + 1
+  analysis = Analysis.of(sheet.results.sorted())
+  listings = fixtures.list(sheet.fixtures.sorted(), analysis.solved.league)
+  without = game_sections(analysis, listings, precision, none)
+  having = game_sections(analysis, listings, precision, places)
+  at = analysis.solved.league.size + 1
   prove without[..at] == having[..at]
   opening = without[..at].join("\n") + "\n".bytes
   closing = without[at].bytes + "\n".bytes + without[at + 1].bytes
   prove without.join("\n") == opening + closing
   prove having.join("\n") == opening + having[at].bytes + "\n".bytes + closing
-  ending = closing + findings.on_fixtures(sheet.fixtures.sorted(), precision).bytes
+  ending = closing + on_fixtures(analysis, listings, precision).bytes
   inserts_between(opening, having[at].bytes + "\n".bytes, ending)
 }
 
