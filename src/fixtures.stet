@@ -3,7 +3,8 @@ import graph
 import ./exact { Fraction }
 import ./fit { Fit }
 import ./groups { Group, Member }
-import ./scores { Fixture, Sheet, team_key }
+import ./scores { Fixture, Sheet }
+import ./team_names { team_key }
 
 // `member` is none for a team that has no games, and so no rating.
 pub data Team { name: Text, key: Text, member: Member? }

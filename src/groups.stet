@@ -1,6 +1,7 @@
 // Splits the results into groups of teams that chains of games connect. Everything that ranks teams
 // is given one Group, so it can't compare teams that no chain links.
 import ./scores { Result }
+import ./team_names { team_key }
 
 // `home` and `away` are positions in the group's `teams`.
 pub data Game { home: Size, away: Size, entered: Result }
@@ -39,7 +40,7 @@ pub fn Group.alphabetical(self) -> List<Size> {
   claim every team in result { team < @teams.size }
   claim every team in 0..@teams.size { result.has(team) }
 
-  keys = @teams.map(name => scores.team_key(name))
+  keys = @teams.map(name => team_key(name))
   List<Size>.filled_by(keys.size, team => team).sorted_by(team => keys[team][..])
 }
 
@@ -166,9 +167,7 @@ pub fn split(results: [Result]) -> List<Group> {
     groups.push(take_group(edit waiting))
   }
 
-  groups.sort_by(
-    group => (-group.teams.size, scores.team_key(group.teams[group.alphabetical()[0]]))
-  )
+  groups.sort_by(group => (-group.teams.size, team_key(group.teams[group.alphabetical()[0]])))
   groups
 }
 
@@ -200,7 +199,7 @@ pub fn league_of(results: [Result]) -> List<Group> {
   claim every these in result {
     every those in result {
       every a in these.teams {
-        every b in those.teams { a == b or scores.team_key(a) != scores.team_key(b) }
+        every b in those.teams { a == b or team_key(a) != team_key(b) }
       }
     }
   }

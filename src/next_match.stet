@@ -8,7 +8,7 @@ import ./analysis { Analysis }
 import ./exact { Fraction }
 import ./groups { Group, Member, is_member }
 import ./matrix { Inverse }
-import ./scores
+import ./team_names { team_key }
 
 // The two teams are in order of their groups, or of their names if they're in the same one.
 pub data Suggestion { first: Member, second: Member }
@@ -120,7 +120,7 @@ fn candidates(group: Group, at: Size, inverse: Inverse) -> List<Candidate> {
     member: Member { group: at, team },
     group_size: size,
     average_gap: average_gap(inverse, team, size),
-    key: scores.team_key(group.teams[team]),
+    key: team_key(group.teams[team]),
   })
 }
 

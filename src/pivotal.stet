@@ -8,6 +8,7 @@ import ./matrix { Inverse }
 import ./scores { Result }
 import ./solver { Evidence, Solution }
 import ./standings
+import ./team_names { team_key }
 
 // What would become of a group. `dropped` has the teams that would be left with no games, and
 // `leaders` has those that would rank first in each part that remained.
@@ -170,7 +171,7 @@ fn distinct_games(group: Group) -> List<(Game, Int)> {
     counts.increment(game)
   }
 
-  keys = group.teams.map(name => scores.team_key(name))
+  keys = group.teams.map(name => team_key(name))
   counts.map((game, count) => (game, count)).sorted_by(((game, _)) => {
     entered = game.entered
     (

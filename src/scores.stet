@@ -1,6 +1,7 @@
 // Reads the organizer's scores, which are CSV with a row for each game or fixture.
 import csv
 import unicode
+import ./team_names { is_team, team_key }
 
 pub type Score = Int where it >= 0
 
@@ -44,54 +45,14 @@ const column_titles: List<List<Text>> = [
   ["venue", ""],
 ]
 
-// A region's flag, such as Scotland's, is a black flag followed by tags that spell the region. Tags
-// are invisible anywhere else, but there they decide which flag is seen.
-const black_flag = '\u{1f3f4}'
-
-fn is_tag(character: Char) -> Bool { character is '\u{e0020}'..='\u{e007e}' }
-
-fn is_apostrophe(character: Char) -> Bool {
-  character is '\'' | '\u{2018}' | '\u{2019}' | '\u{2bc}'
-}
-
-// Two spellings name the same team if they have the same key. Names are also listed in its order.
-pub fn team_key(name: Str) -> Text {
-  var visible = "", is_in_flag = false
-  for character in name.chars {
-    is_in_flag = character == black_flag or (is_in_flag and is_tag(character))
-    if is_in_flag or not unicode.is_default_ignorable(character) {
-      visible.push_char(if is_apostrophe(character) { '\'' } else { character })
-    }
-  }
-
-  unicode.name_key(unicode.words(visible).join(" "))
-}
-
-fn is_quote_mark(character: Char) -> Bool {
-  character is '"' | '\u{201c}' | '\u{201d}' | '\u{201e}' | '\u{2033}' | '\u{3003}'
-    or is_apostrophe(character)
-}
-
-// A key has only plain spaces, whichever kind was typed.
-fn is_ditto_mark(key: Str) -> Bool {
-  key.char_list().all(each => each == ' ' or is_quote_mark(each))
-}
-
-fn is_undecided(key: Str) -> Bool { key is "tbd" | "tbc" | "tba" }
-
-// The name is a team's own, and doesn't just stand in for one.
-spec fn is_team(name: Text) -> Bool {
-  not is_ditto_mark(team_key(name)) and not is_undecided(team_key(name))
-}
-
 fn parse_name(cell: Str) -> Text {
   claim if succeeds { is_team(result) }
 
   name = unicode.words(cell).join(" ")
   key = team_key(name)
-  if key.is_empty() { fail Problem.blank_name }
-  if is_ditto_mark(key) { fail Problem.ditto_mark }
-  if is_undecided(key) { fail Problem.undecided_team }
+  if team_names.is_blank(key) { fail Problem.blank_name }
+  if team_names.is_ditto_mark(key) { fail Problem.ditto_mark }
+  if team_names.is_undecided(key) { fail Problem.undecided_team }
   if name.char_list().any(character => character.is_unsafe_to_print()) { fail Problem.unsafe_name }
   name
 }
@@ -117,7 +78,9 @@ fn parse_match(cells: [Text]) -> Row {
   keys = [team_key(home), team_key(away)]
   venue = if cells.size == 5 { cells[4][..] } else { "" }
   is_fixture = cells[1].is_empty() and cells[3].is_empty()
-  is_bye = keys.has("bye")  // It's only skipped once the rest of its line has been checked.
+
+  // It's only skipped once the rest of its line has been checked.
+  is_bye = keys.any(key => team_names.is_bye(key))
   if keys[0] == keys[1] and not is_bye { fail Problem.plays_itself }
   if is_fixture {
     fixture = Fixture { home, away, is_neutral: parse_is_neutral(venue) }
