@@ -45,22 +45,32 @@ const column_titles: List<List<Text>> = [
   ["venue", ""],
 ]
 
-fn parse_name(cell: Str) -> Text {
-  claim if succeeds { is_team(result) }
+// A team's name as it's shown, and the key that it's compared by.
+type Name { spelling: Text, key: Text }
 
-  name = unicode.words(cell).join(" ")
-  key = team_key(name)
+fn parse_name(cell: Str) -> Name {
+  claim if succeeds { is_team(result.spelling) }
+
+  spelling = unicode.words(cell).join(" ")
+  key = team_key(spelling)
   if team_names.is_blank(key) { fail Problem.blank_name }
   if team_names.is_ditto_mark(key) { fail Problem.ditto_mark }
   if team_names.is_undecided(key) { fail Problem.undecided_team }
-  if name.char_list().any(character => character.is_unsafe_to_print()) { fail Problem.unsafe_name }
-  name
+  if spelling.char_list().any(each => each.is_unsafe_to_print()) { fail Problem.unsafe_name }
+  Name { spelling, key }
 }
 
 fn parse_score(cell: Str) -> Score {
   if cell.is_empty() or not cell.bytes.all(byte => byte.is_digit()) { fail Problem.bad_score }
   number = cell.to_int() else fail Problem.huge_score
   Score.of(number) else panic("digits can't spell a negative number")
+}
+
+// Returns none if both are blank, as they are in a fixture.
+fn parse_scores(home: Str, away: Str) -> (Score, Score)? {
+  if home.is_empty() and away.is_empty() { return none }
+  if home.is_empty() or away.is_empty() { fail Problem.one_blank_score }
+  (parse_score(home), parse_score(away))
 }
 
 fn parse_is_neutral(cell: Str) -> Bool {
@@ -71,27 +81,27 @@ fn parse_is_neutral(cell: Str) -> Bool {
   }
 }
 
+// Games, fixtures and byes are all checked alike, and the order decides which mistake is named.
 fn parse_match(cells: [Text]) -> Row {
   if cells.size is not 4 | 5 { fail Problem.wrong_cell_count }
   home = parse_name(cells[0])
   away = parse_name(cells[2])
-  keys = [team_key(home), team_key(away)]
-  venue = if cells.size == 5 { cells[4][..] } else { "" }
-  is_fixture = cells[1].is_empty() and cells[3].is_empty()
+  is_bye = team_names.is_bye(home.key) or team_names.is_bye(away.key)
+  if home.key == away.key and not is_bye { fail Problem.plays_itself }
+  scores = parse_scores(cells[1], cells[3])
+  is_neutral = cells.size == 5 and parse_is_neutral(cells[4])
 
-  // It's only skipped once the rest of its line has been checked.
-  is_bye = keys.any(key => team_names.is_bye(key))
-  if keys[0] == keys[1] and not is_bye { fail Problem.plays_itself }
-  if is_fixture {
-    fixture = Fixture { home, away, is_neutral: parse_is_neutral(venue) }
-    return if is_bye { :skipped } else { :fixture(fixture) }
-  }
-
-  if cells[1].is_empty() or cells[3].is_empty() { fail Problem.one_blank_score }
-  (home_score, away_score) = (parse_score(cells[1]), parse_score(cells[3]))
-  is_neutral = parse_is_neutral(venue)
   if is_bye { return :skipped }
-  :played(Result { home, away, home_score, away_score, is_neutral })
+  match scores {
+    none => :fixture(Fixture { home: home.spelling, away: away.spelling, is_neutral })
+    some((home_score, away_score)) => :played(Result {
+      home: home.spelling,
+      away: away.spelling,
+      home_score,
+      away_score,
+      is_neutral,
+    })
+  }
 }
 
 fn is_heading(cells: [Text]) -> Bool {
