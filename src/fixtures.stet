@@ -3,6 +3,7 @@ import graph
 import ./exact { Fraction }
 import ./fit { Fit }
 import ./groups { Group, Member }
+import ./repeats
 import ./scores { Fixture, Sheet }
 import ./team_names { team_key }
 
@@ -82,7 +83,7 @@ spec fn is_keyed_as(fixture: Fixture, keyed: Fixture) -> Bool {
 }
 
 // Returns each different fixture once, by its teams' keys and in their order, with its count.
-fn tally(fixtures: [Fixture]) -> List<(Fixture, Int)> {
+fn distinct_fixtures(fixtures: [Fixture]) -> List<(Fixture, Int)> {
   claim result.all_distinct(((keyed, _)) => keyed)
   claim result.sum(((_, copies)) => copies) == fixtures.size
   claim every (keyed, copies) in result {
@@ -95,20 +96,25 @@ fn tally(fixtures: [Fixture]) -> List<(Fixture, Int)> {
     }
   }
 
-  var counts = Map<Fixture, Int>()
-  for done, fixture in fixtures {
-    invariant every keyed: Fixture {
-      (counts.get(keyed) else 0) == fixtures[..done].count(each => is_keyed_as(each, keyed))
-    }
-
-    invariant every _, copies in counts { copies > 0 }
-    invariant counts.values().sum() == done
-    invariant every each in fixtures[..done] { counts.has(by_keys(each)) }
-
-    counts.increment(by_keys(fixture))
+  all_keyed = fixtures.map(fixture => by_keys(fixture))
+  prove every keyed: Fixture {
+    all_keyed.count_of(keyed) == fixtures.count(fixture => is_keyed_as(fixture, keyed))
+  } by {
+    keying_keeps_count(fixtures, all_keyed, keyed)
   }
 
-  counts.map((keyed, copies) => (keyed, copies)).sorted()
+  repeats.tally(all_keyed).sorted()
+}
+
+proof fn keying_keeps_count(fixtures: [Fixture], all_keyed: [Fixture], keyed: Fixture) {
+  require all_keyed.size == fixtures.size
+  require every at in 0..fixtures.size { is_keyed_as(fixtures[at], all_keyed[at]) }
+  claim all_keyed.count_of(keyed) == fixtures.count(fixture => is_keyed_as(fixture, keyed))
+
+  last = fixtures.size - 1
+  if last >= 0 {
+    keying_keeps_count(fixtures[..last], all_keyed[..last], keyed)
+  }
 }
 
 pub spec fn Listing.stands_for(self, fixture: Fixture) -> Bool {
@@ -136,7 +142,7 @@ pub fn list(fixtures: [Fixture], league: [Group]) -> List<Listing> {
 
   members = members_by_key(league)
   spellings = spellings_in(fixtures)
-  tally(fixtures).map(((keyed, copies)) => Listing {
+  distinct_fixtures(fixtures).map(((keyed, copies)) => Listing {
     home: Team.of(keyed.home, league, members, spellings),
     away: Team.of(keyed.away, league, members, spellings),
     is_neutral: keyed.is_neutral,

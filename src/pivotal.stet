@@ -5,6 +5,7 @@ import ./analysis { Analysis }
 import ./fit { Fit }
 import ./groups { Game, Group }
 import ./matrix { Inverse }
+import ./repeats
 import ./scores { Result }
 import ./solver { Evidence, Solution }
 import ./standings
@@ -159,20 +160,8 @@ fn distinct_games(group: Group) -> List<(Game, Int)> {
     any (listed, _) in result { listed == game }
   }
 
-  var counts = Map<Game, Int>()
-  for done, game in group.games {
-    invariant every each: Game {
-      (counts.get(each) else 0) == group.games[..done].count_of(each)
-    }
-
-    invariant every each, _ in counts { group.games.has(each) }
-    invariant every each in group.games[..done] { counts.has(each) }
-
-    counts.increment(game)
-  }
-
   keys = group.teams.map(name => team_key(name))
-  counts.map((game, count) => (game, count)).sorted_by(((game, _)) => {
+  repeats.tally(group.games).sorted_by(((game, _)) => {
     entered = game.entered
     (
       keys[game.home][..],
