@@ -5,6 +5,7 @@ import ./fit { Fit }
 import ./groups { Group, Member }
 import ./repeats
 import ./scores { Fixture, Sheet }
+import ./spellings
 import ./team_names { team_key }
 
 // `member` is none for a team that has no games, and so no rating.
@@ -46,29 +47,18 @@ fn members_by_key(league: [Group]) -> Map<Text, Member> {
   members
 }
 
-// Returns each team's commonest spelling in the fixtures, by its key.
-fn spellings_in(fixtures: [Fixture]) -> Map<Text, Text> {
-  var uses = Map<Text, Int>()
-  for fixture in fixtures {
-    uses.increment(fixture.home)
-    uses.increment(fixture.away)
-  }
-
-  scores.commonest_spellings(uses)
-}
-
 // A rated team keeps the name that its table gives it, however the fixtures spell it.
 fn Team.of(
   key: Str,
   league: [Group],
   members: Map<Text, Member>,
-  spellings: Map<Text, Text>,
+  spelled: Map<Text, Text>,
 ) -> Team {
   if members.get(key) is some(member) {
     return Team { name: league[member.group].teams[member.team], key, member }
   }
 
-  Team { name: spellings.get(key) else panic("every name was counted"), key, member: none }
+  Team { name: spelled.get(key) else panic("every name was counted"), key, member: none }
 }
 
 // With keys for names, repeats are equal, and fixtures sort into the order of the list.
@@ -141,10 +131,10 @@ pub fn list(fixtures: [Fixture], league: [Group]) -> List<Listing> {
   }
 
   members = members_by_key(league)
-  spellings = spellings_in(fixtures)
+  spelled = spellings.in_fixtures(fixtures)
   distinct_fixtures(fixtures).map(((keyed, copies)) => Listing {
-    home: Team.of(keyed.home, league, members, spellings),
-    away: Team.of(keyed.away, league, members, spellings),
+    home: Team.of(keyed.home, league, members, spelled),
+    away: Team.of(keyed.away, league, members, spelled),
     is_neutral: keyed.is_neutral,
     copies,
   })

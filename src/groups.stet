@@ -1,6 +1,7 @@
 // Splits the results into groups of teams that chains of games connect. Everything that ranks teams
 // is given one Group, so it can't compare teams that no chain links.
 import ./scores { Result }
+import ./spellings { is_named, is_same_game }
 import ./team_names { team_key }
 
 // `home` and `away` are positions in the group's `teams`.
@@ -142,7 +143,7 @@ pub fn split(results: [Result]) -> List<Group> {
   }
 
   claim every group in result {
-    every name in group.teams { scores.is_named(results, name) }
+    every name in group.teams { is_named(results, name) }
   }
 
   var waiting = copy results, groups = List<Group>()
@@ -186,8 +187,8 @@ pub fn league_of(results: [Result]) -> List<Group> {
 
   // The groups hold each game exactly as often as it was entered, under any spelling.
   claim every entered: Result {
-    all_games(result).count(game => scores.is_same_game(game, entered))
-      == results.count(game => scores.is_same_game(game, entered))
+    all_games(result).count(game => is_same_game(game, entered))
+      == results.count(game => is_same_game(game, entered))
   }
 
   // No name is in two groups.
@@ -204,12 +205,12 @@ pub fn league_of(results: [Result]) -> List<Group> {
     }
   }
 
-  unified = scores.unify_spellings(results)
+  unified = spellings.unify(results)
   league = split(unified)
   prove is_permutation(all_games(league), unified)
   prove every entered: Result {
-    unified.count(game => scores.is_same_game(game, entered))
-      == results.count(game => scores.is_same_game(game, entered))
+    unified.count(game => is_same_game(game, entered))
+      == results.count(game => is_same_game(game, entered))
   } by {
     respelling_keeps_count(unified, results, entered)
   }
@@ -218,9 +219,8 @@ pub fn league_of(results: [Result]) -> List<Group> {
 }
 
 proof fn respelling_keeps_count(a: [Result], b: [Result], entered: Result) {
-  require a.size == b.size, every at in 0..a.size { scores.is_same_game(a[at], b[at]) }
-  claim a.count(game => scores.is_same_game(game, entered))
-    == b.count(game => scores.is_same_game(game, entered))
+  require a.size == b.size, every at in 0..a.size { is_same_game(a[at], b[at]) }
+  claim a.count(game => is_same_game(game, entered)) == b.count(game => is_same_game(game, entered))
 
   if a.size > 0 {
     respelling_keeps_count(a[..a.size - 1], b[..b.size - 1], entered)

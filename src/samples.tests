@@ -33,6 +33,10 @@ pub fn fixtures_of(draws: [Draw]) -> List<Fixture> {
     .map(game => Fixture { home: game.home, away: game.away, is_neutral: game.is_neutral })
 }
 
+pub fn game(home: Str, home_score: Int, away: Str, away_score: Int) -> Result {
+  Result { home, away, home_score, away_score, is_neutral: false }
+}
+
 // Reads lines that are separated by semicolons.
 pub fn sheet_in(text: Str) -> Sheet {
   scores.parse(text.replace(";", "\n")) catch e { panic("a test's scores are wrong: {e.message}") }

@@ -1,10 +1,6 @@
 import random
 import tasks
-import ./samples { TypedDraws, csv_of, results_of, shown_name }
-
-fn game(home: Str, home_score: Score, away: Str, away_score: Score) -> Result {
-  Result { home, away, home_score, away_score, is_neutral: false }
-}
+import ./samples { TypedDraws, csv_of, game, results_of }
 
 fn mistake(text: Str) -> Text {
   _ = parse(text) catch e { return "{e.line}: {e.message}" }
@@ -68,26 +64,6 @@ test "names the line of the first mistake" {
   expect mistake("Ash,1,Elm,9223372036854775807") == "none"
   expect mistake("Ash,1,Elm,0,away") == "1: {Problem.bad_venue.message}"
   expect mistake("Ash,1,Elm,0\n\"Ash,1,Elm,0") == "2: a quote isn't closed"
-}
-
-test "a team's spellings become its commonest one" {
-  sheet = parse("CAFÉ,1,ash,0\nCafé,2,Ash,0\nCafé,3,Cafe,0\nCafe\u{301}\u{200b},4,Oak,0")
-  expect unify_spellings(sheet.results) == [
-    game("Café", 1, "Ash", 0),
-    game("Café", 2, "Ash", 0),
-    game("Café", 3, "Cafe", 0),
-    game("Café", 4, "Oak", 0),
-  ]
-}
-
-test "however the teams are spelled, each game is read as it was meant" (draws: TypedDraws) {
-  expected = results_of(draws.map(typed => typed.draw)).map(meant => Result {
-    ..meant,
-    home: shown_name(draws, meant.home),
-    away: shown_name(draws, meant.away),
-  })
-
-  expect unify_spellings(parse(csv_of(draws)).results) == expected
 }
 
 test "damaged input is read or refused, with no panic or hang" (position: u16, new_byte: u8?) {
