@@ -1,9 +1,9 @@
-// Picks the fixture that would best connect the league, by the gaps that next_match describes.
+// Picks the fixture that would best connect the league, by the gaps between teams.
 import ./analysis { Analysis }
 import ./exact { Fraction }
 import ./fixtures { Listing, Team }
+import ./gaps
 import ./groups { Group }
-import ./next_match
 
 // `new_pairs` is how many more pairs of teams could be compared, so it's 0 within a group.
 pub data Choice { listing: Listing, new_pairs: Int }
@@ -24,7 +24,8 @@ fn group_size(team: Team, league: [Group]) -> Int {
   if team.member is some(member) { league[member.group].teams.size } else { 1 }
 }
 
-fn average_gap(team: Team, averages: [List<Fraction>]) -> Fraction {
+// Looks up the team's average gap in its own group. An unrated team has no gaps.
+fn look_up_average(team: Team, averages: [List<Fraction>]) -> Fraction {
   if team.member is some(member) { averages[member.group][member.team] } else { Fraction.zero() }
 }
 
@@ -35,14 +36,14 @@ fn Merit.of(listing: Listing, analysis: Analysis, averages: [List<Fraction>]) ->
       and listing.away.member is some(away)
       and home.group == away.group {
     inverse = analysis.inverses[home.group]
-    numerator = next_match.gap(inverse, home.team, away.team)
+    numerator = gaps.gap(inverse, home.team, away.team)
     return Merit { new_pairs: 0, gap: Fraction { numerator, denominator: inverse.determinant } }
   }
 
   league = analysis.solved.league
   Merit {
     new_pairs: group_size(listing.home, league) * group_size(listing.away, league),
-    gap: average_gap(listing.home, averages).add(average_gap(listing.away, averages)),
+    gap: look_up_average(listing.home, averages).add(look_up_average(listing.away, averages)),
   }
 }
 
@@ -74,7 +75,7 @@ pub fn choose(listings: [Listing], analysis: Analysis) -> Choice {
   league = analysis.solved.league
   averages = List.filled_by(league.size, at => {
     size = league[at].teams.size
-    List.filled_by(size, team => next_match.average_gap(analysis.inverses[at], team, size))
+    List.filled_by(size, team => gaps.average_gap(analysis.inverses[at], team, size))
   })
 
   merits = listings.map(listing => Merit.of(listing, analysis, averages))

@@ -1,30 +1,14 @@
-// Picks the unplayed match that would best connect the league.
-//
-// The *gap* between two teams of a group says how weakly games link them. It's their effective
-// resistance if each game is a wire of one ohm, which is also the variance of the difference
-// between their ratings, in units of one game's, when the home advantage is known.
+// Picks the unplayed match that would best connect the league, by the gaps between teams.
 import big { Integer }
 import ./analysis { Analysis }
 import ./exact { Fraction }
+import ./gaps { average_gap, gap }
 import ./groups { Group, Member, is_member }
 import ./matrix { Inverse }
 import ./team_names { team_key }
 
 // The two teams are in order of their groups, or of their names if they're in the same one.
 pub data Suggestion { first: Member, second: Member }
-
-// Returns the gap, times the inverse's determinant.
-pub fn gap(inverse: Inverse, a: Size, b: Size) -> Integer {
-  inverse.at(a, a).add(inverse.at(b, b)).sub(inverse.at(a, b).mul_int(2))
-}
-
-// Returns a team's average gap to the teams of its group, including itself.
-pub fn average_gap(inverse: Inverse, team: Size, group_size: Size) -> Fraction {
-  Fraction {
-    numerator: exact.sum(List.filled_by(group_size, other => gap(inverse, team, other))),
-    denominator: inverse.determinant.mul_int(group_size),
-  }
-}
 
 pub spec fn have_met(group: Group, a: Int, b: Int) -> Bool {
   any game in group.games {
