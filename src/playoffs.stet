@@ -13,7 +13,7 @@ pub data Tie { tied: List<Standing>, places: Int }
 // Teams in different groups can't be compared, so with several groups it's all of them or none.
 pub type Selection = best(Cut) | everyone | undecided
 
-spec fn names(rows: [Standing], team: Int) -> Bool {
+spec fn includes(rows: [Standing], team: Int) -> Bool {
   any row in rows { row.team == team }
 }
 
@@ -29,13 +29,13 @@ fn contenders(solved: Fit, places: Places) -> List<Standing> {
 
   // A team is named just if there would be a place left after all those that are rated above it.
   claim every team in 0..solved.league[0].teams.size {
-    names(result, team) == (count_above(solved, team) < places)
+    includes(result, team) == (count_above(solved, team) < places)
   }
 
   // No team is named while one that's rated as high is left out.
   claim every row in result {
     every team in 0..solved.league[0].teams.size {
-      if rating(solved, team) >= rating(solved, row.team) { names(result, team) }
+      if rating(solved, team) >= rating(solved, row.team) { includes(result, team) }
     }
   }
 
@@ -91,7 +91,7 @@ pub fn select(solved: Fit, places: Places) -> Selection {
     tie.places == places - count_above(solved, last)
       and tie.places >= 1
       and every team in 0..solved.league[0].teams.size {
-        names(tie.tied, team) == (rating(solved, team) == rating(solved, last))
+        includes(tie.tied, team) == (rating(solved, team) == rating(solved, last))
       }
   }
 

@@ -17,7 +17,7 @@ import ./standings { Standing }
 
 pub type Precision = rounded | exact
 
-const headings: List<Text> = ["Rank", "Team", "Games", "Rating", "= Results", "+ Opposition"]
+const column_titles: List<Text> = ["Rank", "Team", "Games", "Rating", "= Results", "+ Opposition"]
 
 fn Precision.show(self, number: Fraction) -> Text {
   match self {
@@ -54,21 +54,25 @@ fn has_hidden_gap(rows: [Standing], precision: Precision) -> Bool {
   false
 }
 
-// The line shows this row of the table, with each value under its own heading.
+// The line shows this row of the table, with each value under its own title.
 spec fn shows(line: [Text], row: Standing, rows: [Standing], names: [Text]) -> Bool {
   is_tied = rows.count(other => other.rank == row.rank) > 1
-  line.size == headings.size
+  line.size == column_titles.size
     and under(line, "Rank") == (if is_tied { "={row.rank}" } else { "{row.rank}" })
     and under(line, "Team") == names.get(row.team)
     and under(line, "Games") == "{row.games}"
 }
 
-spec fn under(line: [Text], heading: Str) -> Text? {
-  if headings.find_where(each => each == heading) is some(column) { line.get(column) } else { none }
+spec fn under(line: [Text], column_title: Str) -> Text? {
+  if column_titles.find_where(each => each == column_title) is some(column) {
+    line.get(column)
+  } else {
+    none
+  }
 }
 
 fn table_cells(rows: [Standing], names: [Text], precision: Precision) -> List<List<Text>> {
-  claim result.size == rows.size + 1 and result[0] == headings
+  claim result.size == rows.size + 1 and result[0] == column_titles
   claim every i, row in rows {
     shows(result[i + 1], row, rows, names)
       and under(result[i + 1], "Rating") == precision.show(row.rating)
@@ -76,7 +80,7 @@ fn table_cells(rows: [Standing], names: [Text], precision: Precision) -> List<Li
       and under(result[i + 1], "+ Opposition") == precision.show(row.opposition)
   }
 
-  var cells: List<List<Text>> = [headings]
+  var cells: List<List<Text>> = [column_titles]
   for row in rows {
     is_tied = rows.count(other => other.rank == row.rank) > 1
     cells.push([

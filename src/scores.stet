@@ -37,7 +37,7 @@ pub table Problem  | message: Str {
 pub data InvalidLine { line: Int, message: Text }
 
 // What a heading may have in each column, as keys. The last column may be left out.
-const column_titles: List<List<Text>> = [
+const heading_cells: List<List<Text>> = [
   ["home", "home team"],
   ["home score", ""],
   ["away", "away team"],
@@ -105,7 +105,7 @@ fn parse_match(cells: [Text]) -> Row {
 }
 
 fn is_heading(cells: [Text]) -> Bool {
-  cells.size is 4 | 5 and every at, cell in cells { column_titles[at].has(team_key(cell)) }
+  cells.size is 4 | 5 and every at, cell in cells { heading_cells[at].has(team_key(cell)) }
 }
 
 // Two stray quotes, such as ditto marks, make one cell of all that's between them. Two games' lines
