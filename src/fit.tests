@@ -1,5 +1,5 @@
 import ./analysis { Analysis }
-import ./samples { Draws, groups_in, results_of }
+import ./samples { RandomGames, groups_in, results_of }
 
 // Checks ratings and a home advantage, given in halves, for a league of one group.
 fn passes(
@@ -38,7 +38,7 @@ test "the check refuses to call a home advantage of zero unknown" {
   expect not passes([1, -1], none, games: "A,1,B,0; B,0,A,1")
 }
 
-test "the solver's answer always passes" (draws: Draws) {
-  solved = Analysis.of(results_of(draws)).solved  // This would panic if the check failed.
+test "the solver's answer always passes" (games: RandomGames) {
+  solved = Analysis.of(results_of(games)).solved  // This would panic if the check failed.
   expect Fit.checked(solved.league, solved.ratings) is not none
 }

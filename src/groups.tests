@@ -1,5 +1,5 @@
 import ./model
-import ./samples { Draws, groups_in, results_of }
+import ./samples { RandomGames, groups_in, results_of }
 
 fn rosters(text: Str) -> List<Text> {
   groups_in(text).map(group => group.alphabetical().map(team => group.teams[team]).join(" "))
@@ -20,8 +20,8 @@ test "two spellings of one team link its opponents" {
   expect league.map(group => group.teams.join(" ")) == ["Ash Elm Oak Yew"]
 }
 
-test "a team's group is just the teams that chains of games link it to" (draws: Draws) {
-  results = results_of(draws)
+test "a team's group is just the teams that chains of games link it to" (games: RandomGames) {
+  results = results_of(games)
   groups = split(results)
   for team in model.teams(results) {
     expect groups.filter(group => group.teams.has(team)).map(group => group.teams.sorted())

@@ -1,5 +1,5 @@
 import ./model
-import ./samples { Draws, results_in, results_of }
+import ./samples { RandomGames, results_in, results_of }
 import ./scores { Result }
 
 fn suggested(results: [Result]) -> List<Text>? {
@@ -32,9 +32,9 @@ test "of two groups of one size, the more tightly linked is joined first" {
   expect match_for("A,1,B,0; C,1,D,0; C,1,D,0; E,1,F,0; F,1,G,0") == "C F"
 }
 
-test "agrees with trying every unplayed match" (draws: Draws) {
+test "agrees with trying every unplayed match" (games: RandomGames) {
   set_time_limit(120s)
-  results = results_of(draws)
+  results = results_of(games)
   if results.is_empty() { return }
   expect suggested(results) == model.best_match(results)
 }

@@ -1,5 +1,5 @@
 import ./model
-import ./samples { Draws, results_in, results_of }
+import ./samples { RandomGames, results_in, results_of }
 
 // Deletes each game in turn, and has the model solve what's left from the start.
 fn expect_matches_model(results: [Result]) {
@@ -58,9 +58,9 @@ test "a game can change another group's leader, through the home advantage" {
   expect changes_in("A,9,B,0; A,9,B,0; B,0,A,3; C,1,D,0") == ["BA: C", "CD: "]
 }
 
-test "lists just the games whose deletion changes the leaders" (draws: Draws) {
+test "lists just the games whose deletion changes the leaders" (games: RandomGames) {
   set_time_limit(120s)
-  expect_matches_model(results_of(draws))
+  expect_matches_model(results_of(games))
 }
 
 // Every league of up to three games among three teams, where a margin is 0 or 1.

@@ -2,7 +2,9 @@ import random
 import ./model
 import ./model_fixtures
 import ./model_report
-import ./samples { Draw, Draws, Spelling, TypedDraw, TypedDraws, csv_of, results_of, sheet_in }
+import ./samples {
+  RandomGame, RandomGames, Spelling, TypedGame, TypedGames, csv_of, results_of, sheet_in,
+}
 
 test "one group, with a home advantage" {
   expect text(sheet_in("Ash,5,Elm,0; Elm,0,Ash,1; Oak,1,Elm,1,neutral"), :exact) == """
@@ -93,20 +95,20 @@ expect text(Sheet {}, :rounded) == "No games have been played, so there's nothin
 type FewPlaces = Int where 1 <= it <= 8
 
 test "shuffling the lines changes nothing" (
-  draws: TypedDraws,
-  to_play: TypedDraws,
+  games: TypedGames,
+  to_play: TypedGames,
   top: FewPlaces?,
   seed: u32,
 ) {
-  csv = csv_of(draws) + csv_of(to_play, is_played: false)
+  csv = csv_of(games) + csv_of(to_play, is_played: false)
   var shuffled = csv.lines(), generator = random.new(seed)
   generator.shuffle(edit shuffled)
   expect text(sheet_in(shuffled.join("\n")), :exact, top) == text(sheet_in(csv), :exact, top)
 }
 
-test "fixtures only add to the end of the report" (draws: TypedDraws, to_play: TypedDraws) {
-  whole = text(sheet_in(csv_of(to_play, is_played: false) + csv_of(draws)), :exact)
-  expect whole.starts_with(text(sheet_in(csv_of(draws)), :exact))
+test "fixtures only add to the end of the report" (games: TypedGames, to_play: TypedGames) {
+  whole = text(sheet_in(csv_of(to_play, is_played: false) + csv_of(games)), :exact)
+  expect whole.starts_with(text(sheet_in(csv_of(games)), :exact))
 }
 
 table ByeSide | home: Bool | away: Bool {
@@ -116,23 +118,24 @@ table ByeSide | home: Bool | away: Bool {
 }
 
 // A line of the sheet, with Bye in place of one or both of its teams.
-data Bye { line: TypedDraw, side: ByeSide, has_scores: Bool, position: u8 }
+data Bye { line: TypedGame, side: ByeSide, has_scores: Bool, position: u8 }
 
 fn Bye.typed(self) -> Text {
-  draw = @line.draw
-  home = if @side.home { "Bye" } else { "{@line.home.typed} {draw.home}" }
-  away = if @side.away { "BYE" } else { "{@line.away.typed} {draw.away}" }
-  points = [draw.home_score, draw.away_score].map(score => if @has_scores { "{score}" } else { "" })
-  "{home},{points[0]},{away},{points[1]},{if draw.is_neutral { "neutral" } else { "" }}"
+  meant = @line.meant
+  home = if @side.home { "Bye" } else { "{@line.home.typed} {meant.home}" }
+  away = if @side.away { "BYE" } else { "{@line.away.typed} {meant.away}" }
+  points =
+    [meant.home_score, meant.away_score].map(score => if @has_scores { "{score}" } else { "" })
+  "{home},{points[0]},{away},{points[1]},{if meant.is_neutral { "neutral" } else { "" }}"
 }
 
 test "byes never change the report" (
-  draws: TypedDraws,
-  to_play: TypedDraws,
+  games: TypedGames,
+  to_play: TypedGames,
   byes: List<Bye>,
   top: FewPlaces?,
 ) {
-  csv = csv_of(draws) + csv_of(to_play, is_played: false)
+  csv = csv_of(games) + csv_of(to_play, is_played: false)
   var lines = csv.lines().map(line => copy line)
   for bye in byes {
     lines.insert(Int(bye.position) % (lines.size + 1), bye.typed())
@@ -145,42 +148,42 @@ fn without_padding(line: Str) -> Text {
   line.split_text("  ").map(cell => cell.trim()).filter(cell => not cell.is_empty()).join(" | ")
 }
 
-fn expect_matches_model(draws: [TypedDraw], to_play: [TypedDraw], top: Places?) {
-  meant = results_of(draws.map(typed => typed.draw))
-  scheduled = samples.fixtures_of(to_play.map(typed => typed.draw))
+fn expect_matches_model(games: [TypedGame], to_play: [TypedGame], top: Places?) {
+  meant = results_of(games.map(typed => typed.meant))
+  scheduled = samples.fixtures_of(to_play.map(typed => typed.meant))
   for precision in Precision.all {
     lines = model_report.lines_for(meant, precision == :exact, top)
       + model_fixtures.lines_for(meant, scheduled, precision == :exact)
     var expected = lines.join("\n")
 
     // The fixtures only name the teams that the games leave unnamed.
-    for source in [draws, to_play] {
-      for team in model.teams(results_of(source.map(typed => typed.draw))) {
+    for source in [games, to_play] {
+      for team in model.teams(results_of(source.map(typed => typed.meant))) {
         expected = expected.replace(team, samples.shown_name(source, team))
       }
     }
 
-    printed = text(sheet_in(csv_of(to_play, is_played: false) + csv_of(draws)), precision, top)
+    printed = text(sheet_in(csv_of(to_play, is_played: false) + csv_of(games)), precision, top)
     expect printed.lines().map(line => without_padding(line)).join("\n") == expected
   }
 }
 
 test "every word and figure is where the model puts it" (
-  draws: TypedDraws,
-  to_play: TypedDraws,
+  games: TypedGames,
+  to_play: TypedGames,
   top: FewPlaces?,
 ) {
   set_time_limit(120s)
-  expect_matches_model(draws, to_play, top)
+  expect_matches_model(games, to_play, top)
 }
 
-// Generated values lean toward a few teams. Even draws, and few of them, make more groups and
-// splits.
-fn even_draws(edit generator: random.Rng, count: Int) -> List<TypedDraw> {
-  var draws = List<TypedDraw>()
+// Generated values lean toward a few teams. Games that are spread evenly, and few of them, make
+// more groups and splits.
+fn even_games(edit generator: random.Rng, count: Int) -> List<TypedGame> {
+  var games = List<TypedGame>()
   for _ in 0..count {
-    draws.push(TypedDraw {
-      draw: Draw {
+    games.push(TypedGame {
+      meant: RandomGame {
         home: generator.below(7),
         away: generator.below(7),
         home_score: generator.below(4),
@@ -192,15 +195,15 @@ fn even_draws(edit generator: random.Rng, count: Int) -> List<TypedDraw> {
     })
   }
 
-  draws
+  games
 }
 
 test "sparse leagues are reported as the model reports them" (seed: u32, top: FewPlaces?) {
   set_time_limit(120s)
   var generator = random.new(seed)
   (game_count, fixture_count) = (3 + generator.below(6), generator.below(8))
-  draws = even_draws(edit generator, game_count)
-  expect_matches_model(draws, even_draws(edit generator, fixture_count), top)
+  games = even_games(edit generator, game_count)
+  expect_matches_model(games, even_games(edit generator, fixture_count), top)
 }
 
 test "teams that differ only by a flag don't link their opponents" {
@@ -343,11 +346,11 @@ test "with no games, there are no playoff places" {
 }
 
 test "the playoff places only add their section" (
-  draws: TypedDraws,
-  to_play: TypedDraws,
+  games: TypedGames,
+  to_play: TypedGames,
   places: FewPlaces,
 ) {
-  sheet = sheet_in(csv_of(draws) + csv_of(to_play, is_played: false))
+  sheet = sheet_in(csv_of(games) + csv_of(to_play, is_played: false))
   precision = each(Precision.all)
   sections = text(sheet, precision, places).split_text("\n\n").list()
   others = sections.filter(section => not section.starts_with("Playoff places"))

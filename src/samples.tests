@@ -7,7 +7,7 @@ import ./scores { Fixture, Result, Sheet }
 pub type TeamNumber = Int where 0 <= it <= 6
 pub type LowScore = Int where 0 <= it <= 3
 
-pub data Draw {
+pub data RandomGame {
   home: TeamNumber,
   away: TeamNumber,
   home_score: LowScore,
@@ -15,21 +15,21 @@ pub data Draw {
   is_neutral: Bool,
 }
 
-pub type Draws = List<Draw> where it.size <= 14
+pub type RandomGames = List<RandomGame> where it.size <= 14
 
-// Leaves out the draws in which a team would play itself, which the program refuses to read.
-pub fn results_of(draws: [Draw]) -> List<Result> {
-  draws.filter(draw => draw.home != draw.away).map(draw => Result {
-    home: "T{draw.home}",
-    away: "T{draw.away}",
-    home_score: draw.home_score,
-    away_score: draw.away_score,
-    is_neutral: draw.is_neutral,
+// Leaves out the games in which a team would play itself, which the program refuses to read.
+pub fn results_of(games: [RandomGame]) -> List<Result> {
+  games.filter(meant => meant.home != meant.away).map(meant => Result {
+    home: "T{meant.home}",
+    away: "T{meant.away}",
+    home_score: meant.home_score,
+    away_score: meant.away_score,
+    is_neutral: meant.is_neutral,
   })
 }
 
-pub fn fixtures_of(draws: [Draw]) -> List<Fixture> {
-  results_of(draws)
+pub fn fixtures_of(games: [RandomGame]) -> List<Fixture> {
+  results_of(games)
     .map(game => Fixture { home: game.home, away: game.away, is_neutral: game.is_neutral })
 }
 
@@ -61,29 +61,30 @@ pub table Spelling | typed: Str       | spelled: Str {
   modifier_letter  | "Café\u{2bc}s"   | "Café\u{2bc}s"
 }
 
-pub data TypedDraw { draw: Draw, home: Spelling, away: Spelling }
-pub type TypedDraws = List<TypedDraw> where it.size <= 14
+pub data TypedGame { meant: RandomGame, home: Spelling, away: Spelling }
+pub type TypedGames = List<TypedGame> where it.size <= 14
 
 // Writes the scores as an organizer might, with team T3 as "Café's 3" in any of its spellings.
-pub fn csv_of(draws: [TypedDraw], is_played: Bool = true) -> Text {
+pub fn csv_of(games: [TypedGame], is_played: Bool = true) -> Text {
   var csv = ""
-  for typed in draws.filter(typed => typed.draw.home != typed.draw.away) {
-    draw = typed.draw
-    points = [draw.home_score, draw.away_score].map(score => if is_played { "{score}" } else { "" })
-    csv += "{typed.home.typed} {draw.home},{points[0]},"
-    csv += "{typed.away.typed} {draw.away},{points[1]}"
-    csv += if draw.is_neutral { ",neutral\n" } else { "\n" }
+  for typed in games.filter(typed => typed.meant.home != typed.meant.away) {
+    meant = typed.meant
+    points =
+      [meant.home_score, meant.away_score].map(score => if is_played { "{score}" } else { "" })
+    csv += "{typed.home.typed} {meant.home},{points[0]},"
+    csv += "{typed.away.typed} {meant.away},{points[1]}"
+    csv += if meant.is_neutral { ",neutral\n" } else { "\n" }
   }
 
   csv
 }
 
 // Returns the spelling that a team such as T3 should be shown by.
-pub fn shown_name(draws: [TypedDraw], team: Str) -> Text {
+pub fn shown_name(games: [TypedGame], team: Str) -> Text {
   var used = List<Text>()
-  for typed in draws.filter(typed => typed.draw.home != typed.draw.away) {
-    if team == "T{typed.draw.home}" { used.push("{typed.home.spelled} {typed.draw.home}") }
-    if team == "T{typed.draw.away}" { used.push("{typed.away.spelled} {typed.draw.away}") }
+  for typed in games.filter(typed => typed.meant.home != typed.meant.away) {
+    if team == "T{typed.meant.home}" { used.push("{typed.home.spelled} {typed.meant.home}") }
+    if team == "T{typed.meant.away}" { used.push("{typed.away.spelled} {typed.meant.away}") }
   }
 
   most = used.map(name => used.count(other => other == name)).max()

@@ -1,6 +1,6 @@
 import random
 import tasks
-import ./samples { TypedDraws, csv_of, game, results_of }
+import ./samples { TypedGames, csv_of, game, results_of }
 
 fn mistake(text: Str) -> Text {
   _ = parse(text) catch e { return "{e.line}: {e.message}" }
@@ -144,7 +144,7 @@ table Opening | typed: Str {
 
 // The ways that programs differ when they save the same scores.
 data Export {
-  draws: samples.Draws,
+  games: samples.RandomGames,
   has_mark: Bool,
   opening: Opening,
   has_heading: Bool,
@@ -155,7 +155,7 @@ data Export {
 type Exports = List<Export> where it.size <= 4
 
 fn Export.saved(self) -> Text {
-  var rows = results_of(@draws).map(played => {
+  var rows = results_of(@games).map(played => {
     venue = if played.is_neutral { "neutral" } else { "" }
     "{played.home},{played.home_score},{played.away},{played.away_score},{venue}"
   })
@@ -169,7 +169,7 @@ fn Export.saved(self) -> Text {
 
 test "files that are joined are read as all of their games" (exports: Exports) {
   expect parse(exports.map(export => export.saved()).join("")).results
-    == exports.flat_map(export => results_of(export.draws))
+    == exports.flat_map(export => results_of(export.games))
 }
 
 const direction_marks = "\u{61c}\u{200e}\u{200f}\u{202a}\u{202b}\u{202c}\u{202d}\u{202e}"
@@ -214,7 +214,7 @@ test "scores that are strewn with direction marks are read as they were meant" (
     marked.push_char(character)
   }
 
-  expect parse(marked).results == results_of(export.draws)
+  expect parse(marked).results == results_of(export.games)
 }
 
 test "any other control character in a name is refused, and any other unseen one is kept" {
@@ -387,11 +387,11 @@ fn all_headings() -> List<List<Text>> {
 }
 
 test "no heading, in any place or spelling, changes what's read" (
-  draws: TypedDraws,
-  to_play: TypedDraws,
+  games: TypedGames,
+  to_play: TypedGames,
   seed: u32,
 ) {
-  plain = csv_of(draws) + csv_of(to_play, is_played: false)
+  plain = csv_of(games) + csv_of(to_play, is_played: false)
   var generator = random.new(seed), lines = plain.lines().map(line => "{line}")
   for heading in all_headings() {
     cells = heading.map(words => {

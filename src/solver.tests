@@ -1,6 +1,6 @@
 import ./analysis { Analysis }
 import ./model { Ratio, Solved, big_ratio, ratio }
-import ./samples { Draws, results_in, results_of }
+import ./samples { RandomGames, results_in, results_of }
 import ./scores { Result }
 
 fn solve(results: [Result]) -> Solved {
@@ -51,14 +51,14 @@ test "a home advantage that one group reveals applies to the others" {
   expect solve(results_in("A,2,B,0; B,2,A,0; C,1,D,0")).ratings.get("D") == ratio(1, 2)
 }
 
-test "agrees with the textbook's equations" (draws: Draws) {
-  results = results_of(draws)
+test "agrees with the textbook's equations" (games: RandomGames) {
+  results = results_of(games)
   expect solve(results) == model.solve(results)
 }
 
-test "taking a game out gives the exact ratings that solving without it does" (draws: Draws) {
+test "taking a game out gives the exact ratings that solving without it does" (games: RandomGames) {
   set_time_limit(120s)
-  results = results_of(draws)
+  results = results_of(games)
   analysis = Analysis.of(results)
   league = analysis.solved.league
   for at, group in league {

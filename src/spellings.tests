@@ -1,4 +1,4 @@
-import ./samples { TypedDraws, csv_of, game, results_of, shown_name }
+import ./samples { TypedGames, csv_of, game, results_of, shown_name }
 import ./scores { parse }
 
 test "a team's spellings become its commonest one" {
@@ -11,12 +11,12 @@ test "a team's spellings become its commonest one" {
   ]
 }
 
-test "however the teams are spelled, each game is read as it was meant" (draws: TypedDraws) {
-  expected = results_of(draws.map(typed => typed.draw)).map(meant => Result {
+test "however the teams are spelled, each game is read as it was meant" (games: TypedGames) {
+  expected = results_of(games.map(typed => typed.meant)).map(meant => Result {
     ..meant,
-    home: shown_name(draws, meant.home),
-    away: shown_name(draws, meant.away),
+    home: shown_name(games, meant.home),
+    away: shown_name(games, meant.away),
   })
 
-  expect unify(parse(csv_of(draws)).results) == expected
+  expect unify(parse(csv_of(games)).results) == expected
 }

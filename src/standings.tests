@@ -1,6 +1,6 @@
 import ./analysis { Analysis }
 import ./model { Ratio, big_ratio, ratio }
-import ./samples { Draws, analysis_in, results_of }
+import ./samples { RandomGames, analysis_in, results_of }
 
 fn ranks(text: Str) -> Text {
   solved = analysis_in(text).solved
@@ -17,8 +17,8 @@ test "a difference that a float would lose still decides the rank" {
   expect ranks("A,9223372036854775806,C,0; B,9223372036854775807,C,0") == "1 B, 2 A, 3 C"
 }
 
-test "each row agrees with the model" (draws: Draws) {
-  results = results_of(draws)
+test "each row agrees with the model" (games: RandomGames) {
+  results = results_of(games)
   expected = model.solve(results)
   solved = Analysis.of(results).solved
   for at, group in solved.league {

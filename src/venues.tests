@@ -1,5 +1,5 @@
 import ./model
-import ./samples { Draws, groups_in, results_of }
+import ./samples { RandomGames, groups_in, results_of }
 
 fn reveals(text: Str) -> Bool { reveals_advantage(groups_in(text)[0]) }
 
@@ -13,8 +13,10 @@ test reveals {
   "A,1,C,0; A,2,D,0; B,3,C,0; B,9,D,0" => false
 }
 
-test "a group reveals one just if the textbook's equations have only one answer" (draws: Draws) {
-  results = results_of(draws)
+test "a group reveals one just if the textbook's equations have only one answer" (
+  games: RandomGames,
+) {
+  results = results_of(games)
   expect groups.split(results).any(group => reveals_advantage(group))
     == (model.solve(results).home_advantage is not none)
 }
