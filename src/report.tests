@@ -100,14 +100,14 @@ test "shuffling the lines changes nothing" (
   top: FewPlaces?,
   seed: u32,
 ) {
-  csv = csv_of(games) + csv_of(to_play, is_played: false)
+  csv = csv_of(games, to_play)
   var shuffled = csv.lines(), generator = random.new(seed)
   generator.shuffle(edit shuffled)
   expect text(sheet_in(shuffled.join("\n")), :exact, top) == text(sheet_in(csv), :exact, top)
 }
 
 test "fixtures only add to the end of the report" (games: TypedGames, to_play: TypedGames) {
-  whole = text(sheet_in(csv_of(to_play, is_played: false) + csv_of(games)), :exact)
+  whole = text(sheet_in(csv_of(games, to_play, are_fixtures_first: true)), :exact)
   expect whole.starts_with(text(sheet_in(csv_of(games)), :exact))
 }
 
@@ -121,12 +121,11 @@ table ByeSide | home: Bool | away: Bool {
 data Bye { line: TypedGame, side: ByeSide, has_scores: Bool, position: u8 }
 
 fn Bye.typed(self) -> Text {
-  meant = @line.meant
-  home = if @side.home { "Bye" } else { "{@line.home.typed} {meant.home}" }
-  away = if @side.away { "BYE" } else { "{@line.away.typed} {meant.away}" }
-  points =
-    [meant.home_score, meant.away_score].map(score => if @has_scores { "{score}" } else { "" })
-  "{home},{points[0]},{away},{points[1]},{if meant.is_neutral { "neutral" } else { "" }}"
+  var cells = @line.cells(@has_scores)
+  if @side.home { cells[0] = "Bye" }
+  if @side.away { cells[2] = "BYE" }
+  cells.grow_to(5, "")
+  cells.join(",")
 }
 
 test "byes never change the report" (
@@ -135,7 +134,7 @@ test "byes never change the report" (
   byes: List<Bye>,
   top: FewPlaces?,
 ) {
-  csv = csv_of(games) + csv_of(to_play, is_played: false)
+  csv = csv_of(games, to_play)
   var lines = csv.lines().map(line => copy line)
   for bye in byes {
     lines.insert(Int(bye.position) % (lines.size + 1), bye.typed())
@@ -163,7 +162,7 @@ fn expect_matches_model(games: [TypedGame], to_play: [TypedGame], top: Places?) 
       }
     }
 
-    printed = text(sheet_in(csv_of(to_play, is_played: false) + csv_of(games)), precision, top)
+    printed = text(sheet_in(csv_of(games, to_play, are_fixtures_first: true)), precision, top)
     expect printed.lines().map(line => without_padding(line)).join("\n") == expected
   }
 }
@@ -350,7 +349,7 @@ test "the playoff places only add their section" (
   to_play: TypedGames,
   places: FewPlaces,
 ) {
-  sheet = sheet_in(csv_of(games) + csv_of(to_play, is_played: false))
+  sheet = sheet_in(csv_of(games, to_play))
   precision = each(Precision.all)
   sections = text(sheet, precision, places).split_text("\n\n").list()
   others = sections.filter(section => not section.starts_with("Playoff places"))

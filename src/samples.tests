@@ -64,19 +64,36 @@ pub table Spelling | typed: Str       | spelled: Str {
 pub data TypedGame { meant: RandomGame, home: Spelling, away: Spelling }
 pub type TypedGames = List<TypedGame> where it.size <= 14
 
-// Writes the scores as an organizer might, with team T3 as "Café's 3" in any of its spellings.
-pub fn csv_of(games: [TypedGame], is_played: Bool = true) -> Text {
-  var csv = ""
-  for typed in games.filter(typed => typed.meant.home != typed.meant.away) {
-    meant = typed.meant
-    points =
-      [meant.home_score, meant.away_score].map(score => if is_played { "{score}" } else { "" })
-    csv += "{typed.home.typed} {meant.home},{points[0]},"
-    csv += "{typed.away.typed} {meant.away},{points[1]}"
-    csv += if meant.is_neutral { ",neutral\n" } else { "\n" }
-  }
+// Returns the cells as an organizer might type them, with team T3 as "Café's 3" in any of its
+// spellings. A fixture's scores are blank.
+pub fn TypedGame.cells(self, has_scores: Bool) -> List<Text> {
+  points =
+    [@meant.home_score, @meant.away_score].map(score => if has_scores { "{score}" } else { "" })
+  var cells: List<Text> = [
+    "{@home.typed} {@meant.home}",
+    points[0],
+    "{@away.typed} {@meant.away}",
+    points[1],
+  ]
+  if @meant.is_neutral { cells.push("neutral") }
+  cells
+}
 
-  csv
+fn rows_of(games: [TypedGame], has_scores: Bool) -> Text {
+  games
+    .filter(typed => typed.meant.home != typed.meant.away)
+    .map(typed => "{typed.cells(has_scores).join(",")}\n")
+    .join("")
+}
+
+// Writes a sheet with these games, and with those still to play as its fixtures.
+pub fn csv_of(
+  games: [TypedGame],
+  to_play: [TypedGame] = [],
+  are_fixtures_first: Bool = false,
+) -> Text {
+  (played, fixtures) = (rows_of(games, has_scores: true), rows_of(to_play, has_scores: false))
+  if are_fixtures_first { fixtures + played } else { played + fixtures }
 }
 
 // Returns the spelling that a team such as T3 should be shown by.

@@ -391,7 +391,7 @@ test "no heading, in any place or spelling, changes what's read" (
   to_play: TypedGames,
   seed: u32,
 ) {
-  plain = csv_of(games) + csv_of(to_play, is_played: false)
+  plain = csv_of(games, to_play)
   var generator = random.new(seed), lines = plain.lines().map(line => "{line}")
   for heading in all_headings() {
     cells = heading.map(words => {
