@@ -2,10 +2,14 @@ import random
 import tasks
 import ./samples { TypedGames, csv_of, game, results_of }
 
-fn mistake(text: Str) -> Text {
-  _ = parse(text) catch e { return "{e.line}: {e.message}" }
-  "none"
+type Reading = read(Sheet) | refused(Int, Text)
+
+fn reading_of(text: Str) -> Reading {
+  sheet = parse(text) catch e { return :refused(e.line, e.message) }
+  :read(sheet)
 }
+
+fn refused(line: Int, problem: Problem) -> Reading { :refused(line, problem.message) }
 
 test "reads a game from each row, and keeps repeats" {
   expect parse("Ash,3,Elm,1\nAsh,3,Elm,1,\nElm,0,Oak,0,Neutral").results == [
@@ -25,7 +29,7 @@ test "reads what a spreadsheet or a person writes" {
 test "a heading is skipped wherever it is, but only if it's whole" {
   expect parse("Ash,3,Elm,1\nhome,home score,away,away score\nElm,0,Oak,0").results
     == [game("Ash", 3, "Elm", 1), game("Elm", 0, "Oak", 0)]
-  expect mistake("Ash,3,Elm,1\nHome") == "2: {Problem.wrong_cell_count.message}"
+  expect reading_of("Ash,3,Elm,1\nHome") == refused(2, :wrong_cell_count)
 }
 
 test "a row may end in any of the usual ways" {
@@ -34,8 +38,7 @@ test "a row may end in any of the usual ways" {
 }
 
 test "each kind of line end counts as one line" {
-  expect mistake("Ash,1,Elm,0\nAsh,1,Elm,0\rAsh,1,Elm,0\r\nx")
-    == "4: {Problem.wrong_cell_count.message}"
+  expect reading_of("Ash,1,Elm,0\nAsh,1,Elm,0\rAsh,1,Elm,0\r\nx") == refused(4, :wrong_cell_count)
 }
 
 test "a line break or a tab in a name is a space" {
@@ -49,21 +52,21 @@ test "a direction mark beside a name or a score is ignored" {
 }
 
 test "direction marks don't hide a blank name or another control character" {
-  expect mistake("Ash,1,Elm,0\n\u{200e}\u{200f},1,Elm,0\n") == "2: {Problem.blank_name.message}"
-  expect mistake("Ash\u{200e},1,Elm,0\nOak\u{1b},1,Elm,0\n") == "2: {Problem.unsafe_name.message}"
+  expect reading_of("Ash,1,Elm,0\n\u{200e}\u{200f},1,Elm,0\n") == refused(2, :blank_name)
+  expect reading_of("Ash\u{200e},1,Elm,0\nOak\u{1b},1,Elm,0\n") == refused(2, :unsafe_name)
 }
 
 test "names the line of the first mistake" {
-  expect mistake("Ash,1,Elm,0\n\nAsh,1,Elm\nx") == "3: {Problem.wrong_cell_count.message}"
-  expect mistake("Ash,1,Elm,0,neutral,x") == "1: {Problem.wrong_cell_count.message}"
-  expect mistake("Ash,1,{each("", " ", "\u{200b}")},0") == "1: {Problem.blank_name.message}"
-  expect mistake("A\u{1b}[2J,1,Elm,0") == "1: {Problem.unsafe_name.message}"
-  expect mistake("Ash,1, ASH,0") == "1: {Problem.plays_itself.message}"
-  expect mistake("Ash,{each("-1", "+1", "1.5", "Elm")},Elm,0") == "1: {Problem.bad_score.message}"
-  expect mistake("Ash,1,Elm,9223372036854775808") == "1: {Problem.huge_score.message}"
-  expect mistake("Ash,1,Elm,9223372036854775807") == "none"
-  expect mistake("Ash,1,Elm,0,away") == "1: {Problem.bad_venue.message}"
-  expect mistake("Ash,1,Elm,0\n\"Ash,1,Elm,0") == "2: a quote isn't closed"
+  expect reading_of("Ash,1,Elm,0\n\nAsh,1,Elm\nx") == refused(3, :wrong_cell_count)
+  expect reading_of("Ash,1,Elm,0,neutral,x") == refused(1, :wrong_cell_count)
+  expect reading_of("Ash,1,{each("", " ", "\u{200b}")},0") == refused(1, :blank_name)
+  expect reading_of("A\u{1b}[2J,1,Elm,0") == refused(1, :unsafe_name)
+  expect reading_of("Ash,1, ASH,0") == refused(1, :plays_itself)
+  expect reading_of("Ash,{each("-1", "+1", "1.5", "Elm")},Elm,0") == refused(1, :bad_score)
+  expect reading_of("Ash,1,Elm,9223372036854775808") == refused(1, :huge_score)
+  expect reading_of("Ash,1,Elm,9223372036854775807") is :read(_)
+  expect reading_of("Ash,1,Elm,0,away") == refused(1, :bad_venue)
+  expect reading_of("Ash,1,Elm,0\n\"Ash,1,Elm,0") == :refused(2, "a quote isn't closed")
 }
 
 test "damaged input is read or refused, with no panic or hang" (position: u16, new_byte: u8?) {
@@ -73,19 +76,19 @@ test "damaged input is read or refused, with no panic or hang" (position: u16, n
   if new_byte is some(byte) { input[index] = byte } else { input.truncate(index) }
   _ = tasks.isolated(
     limits: tasks.Limits { cpu: :total(1s), memory: 1 << 28 },
-    () => mistake(input.utf8_lossy()),
+    () => reading_of(input.utf8_lossy()),
   )
 }
 
 test "a team can't play itself under another apostrophe" {
-  expect mistake("Ash,1,Elm,0\nSt Mary's,1,St Mary’s,0\n") == "2: {Problem.plays_itself.message}"
+  expect reading_of("Ash,1,Elm,0\nSt Mary's,1,St Mary’s,0\n") == refused(2, :plays_itself)
 }
 
 test "ditto marks are refused, and don't swallow the games between them" {
-  expect mistake("Ash,1,Elm,0\n\",2,Oak,0\n\",3,Yew,1")
-    == "2: a quote runs on into another game's line"
-  expect mistake("Ash,1,Elm,0\nOak,2,\",0\nFir,1,Ash,1\nYew,3,\",1")
-    == "2: a quote runs on into another game's line"
+  expect reading_of("Ash,1,Elm,0\n\",2,Oak,0\n\",3,Yew,1")
+    == :refused(2, "a quote runs on into another game's line")
+  expect reading_of("Ash,1,Elm,0\nOak,2,\",0\nFir,1,Ash,1\nYew,3,\",1")
+    == :refused(2, "a quote runs on into another game's line")
 }
 
 test "a name may have a comma and a line break, or many commas" {
@@ -175,13 +178,6 @@ test "files that are joined are read as all of their games" (exports: Exports) {
 const direction_marks = "\u{61c}\u{200e}\u{200f}\u{202a}\u{202b}\u{202c}\u{202d}\u{202e}"
   + "\u{2066}\u{2067}\u{2068}\u{2069}"
 
-type Reading = read(Sheet) | refused(InvalidLine)
-
-fn reading_of(text: Str) -> Reading {
-  sheet = parse(text) catch e { return :refused(e) }
-  :read(sheet)
-}
-
 test "no direction mark, in any place, changes the games or the mistake that's found" {
   text = each(
     "\u{feff}Home,Home score,Away,Away score\n,,,\n\n \"Elm, \"\"Old\"\"\" ,10,Ash,0,neutral\r",
@@ -226,7 +222,7 @@ test "any other control character in a name is refused, and any other unseen one
 
     name = "A{character}sh"
     if is_control {
-      expect mistake("{name},1,Elm,0") == "1: {Problem.unsafe_name.message}"
+      expect reading_of("{name},1,Elm,0") == refused(1, :unsafe_name)
     } else {
       expect parse("{name},1,Elm,0").results == [game(name, 1, "Elm", 0)]
     }
@@ -243,17 +239,18 @@ test "a line with both scores blank is a fixture, and repeats are kept" {
 
 test "one blank score is a mistake" {
   line = each("Oak,2,Ash,", "Ash,,Elm,0", "Oak,x,Ash, ,neutral", "Oak,3,Bye,")
-  expect mistake("Ash,1,Elm,0\nElm,,Oak,\n{line}\n") == "3: give both scores, or leave both blank"
+  expect reading_of("Ash,1,Elm,0\nElm,,Oak,\n{line}\n")
+    == :refused(3, "give both scores, or leave both blank")
 }
 
 test "a fixture is checked as a game is" {
-  expect mistake("Ash,1,Elm,0\nElm,,Oak,\nOak,,OAK,\n") == "3: {Problem.plays_itself.message}"
+  expect reading_of("Ash,1,Elm,0\nElm,,Oak,\nOak,,OAK,\n") == refused(3, :plays_itself)
 
   away = each("Elm", "Bye")
-  expect mistake("Ash,,{away}{each("", ",,neutral,")}") == "1: {Problem.wrong_cell_count.message}"
-  expect mistake(",,{away},") == "1: {Problem.blank_name.message}"
-  expect mistake("Ash\u{1b},,{away},") == "1: {Problem.unsafe_name.message}"
-  expect mistake("Ash,,{away},,away") == "1: {Problem.bad_venue.message}"
+  expect reading_of("Ash,,{away}{each("", ",,neutral,")}") == refused(1, :wrong_cell_count)
+  expect reading_of(",,{away},") == refused(1, :blank_name)
+  expect reading_of("Ash\u{1b},,{away},") == refused(1, :unsafe_name)
+  expect reading_of("Ash,,{away},,away") == refused(1, :bad_venue)
 }
 
 test "a bye is skipped, on either side and under any spelling" {
@@ -268,15 +265,15 @@ test "a bye with both scores is skipped too" {
 
 test "any other mistake on a bye's line is still refused" {
   home = each("Ash", "Bye")
-  expect mistake("{home},3,Bye,") == "1: {Problem.one_blank_score.message}"
-  expect mistake("Bye,,{home},0") == "1: {Problem.one_blank_score.message}"
-  expect mistake("{home},w/o,Bye,0") == "1: {Problem.bad_score.message}"
-  expect mistake("{home},3,Bye,-1") == "1: {Problem.bad_score.message}"
-  expect mistake("{home},9223372036854775808,Bye,0") == "1: {Problem.huge_score.message}"
-  expect mistake("{home},3,Bye,0,away") == "1: {Problem.bad_venue.message}"
-  expect mistake("{home},3,Bye,0,neutral,x") == "1: {Problem.wrong_cell_count.message}"
-  expect mistake(",3,Bye,0") == "1: {Problem.blank_name.message}"
-  expect mistake("Bye,0,{home}\u{1b},3") == "1: {Problem.unsafe_name.message}"
+  expect reading_of("{home},3,Bye,") == refused(1, :one_blank_score)
+  expect reading_of("Bye,,{home},0") == refused(1, :one_blank_score)
+  expect reading_of("{home},w/o,Bye,0") == refused(1, :bad_score)
+  expect reading_of("{home},3,Bye,-1") == refused(1, :bad_score)
+  expect reading_of("{home},9223372036854775808,Bye,0") == refused(1, :huge_score)
+  expect reading_of("{home},3,Bye,0,away") == refused(1, :bad_venue)
+  expect reading_of("{home},3,Bye,0,neutral,x") == refused(1, :wrong_cell_count)
+  expect reading_of(",3,Bye,0") == refused(1, :blank_name)
+  expect reading_of("Bye,0,{home}\u{1b},3") == refused(1, :unsafe_name)
 }
 
 test "a longer name isn't a bye" {
@@ -294,7 +291,7 @@ fn expect_refused_everywhere(name: Str, message: Str) {
   for other in ["Oak", "Bye", cell] {
     for score in ["2", ""] {
       for (home, away) in [(cell, other), (other, cell)] {
-        expect mistake("Ash,3,Elm,0\n{home},{score},{away},{score}\nx") == "2: {message}"
+        expect reading_of("Ash,3,Elm,0\n{home},{score},{away},{score}\nx") == :refused(2, message)
       }
     }
   }
@@ -320,15 +317,15 @@ test "quote marks are a ditto mark, however they're spaced, unless there's more 
 }
 
 test "of all signs and modifier letters, just the ten quote marks are ditto marks" {
-  var refused = List<Char>()
+  var dittos = List<Char>()
   for code in 0..=0xffff {
     character = Char.of(u32(code)) else continue
     label = unicode.category(character).label
     if not (label.starts_with("P") or label.starts_with("S") or label == "Lm") { continue }
-    if mistake("{quoted("{character}")},2,Oak,0") != "none" { refused.push(character) }
+    if reading_of("{quoted("{character}")},2,Oak,0") is not :read(_) { dittos.push(character) }
   }
 
-  expect refused == quote_marks.char_list().sorted()
+  expect dittos == quote_marks.char_list().sorted()
 }
 
 // Types the words in any mix of cases, with any spacing, and with invisible characters among them.
@@ -366,7 +363,8 @@ test "of all names of up to three letters, just TBA, TBC and TBD are refused" {
   letters = "ABCDEFGHIJKLMNOPQRSTUVWXYZ".char_list().map(letter => "{letter}")
   pairs = letters.flat_map(first => letters.map(second => first + second))
   names = letters + pairs + pairs.flat_map(pair => letters.map(third => pair + third))
-  expect names.filter(name => mistake("{name},2,Rovers,0") != "none") == ["TBA", "TBC", "TBD"]
+  expect names.filter(name => reading_of("{name},2,Rovers,0") is not :read(_))
+    == ["TBA", "TBC", "TBD"]
 }
 
 // Every heading, as its cells.
@@ -466,12 +464,12 @@ test "among sound rows, any mistake names the first line of its own row" (
 ) {
   before = above.map(row => "{row.typed}\n").join("")
   after = below.map(row => "\n{row.typed}").join("")
-  expect mistake(before + after) == "none"
+  expect reading_of(before + after) is :read(_)
   for wrong in WrongRow.all {
     for gap in [" ", "\n", "\n\n"] {
       text = before + wrong.typed.replace("_", gap) + after
-      expect reading_of(text.replace("\n", line_end.typed)) is :refused(found)
-        and found.line == before.count("\n") + 1
+      expect reading_of(text.replace("\n", line_end.typed)) is :refused(line, _)
+        and line == before.count("\n") + 1
     }
   }
 }
@@ -491,19 +489,19 @@ test "any other row that's shaped like a match is read as one" {
 // Each row mends the mistake that was named in the row above, and keeps those that are checked
 // later.
 test "of several mistakes in a row, the first to be checked is named" {
-  expect mistake("\",\n,\",x,TBD,,away,x") == "1: {Problem.runaway_quote.message}"
-  expect mistake(",x,TBD,,away,x") == "1: {Problem.wrong_cell_count.message}"
-  expect mistake(",x,TBD,,away") == "1: {Problem.blank_name.message}"
-  expect mistake("”,x,TBD,,away") == "1: {Problem.ditto_mark.message}"
-  expect mistake("A\u{1b},x,TBD,,away") == "1: {Problem.unsafe_name.message}"
-  expect mistake("Ash,x,TBD,,away") == "1: {Problem.undecided_team.message}"
-  expect mistake("Ash,x,ASH,,away") == "1: {Problem.plays_itself.message}"
+  expect reading_of("\",\n,\",x,TBD,,away,x") == refused(1, :runaway_quote)
+  expect reading_of(",x,TBD,,away,x") == refused(1, :wrong_cell_count)
+  expect reading_of(",x,TBD,,away") == refused(1, :blank_name)
+  expect reading_of("”,x,TBD,,away") == refused(1, :ditto_mark)
+  expect reading_of("A\u{1b},x,TBD,,away") == refused(1, :unsafe_name)
+  expect reading_of("Ash,x,TBD,,away") == refused(1, :undecided_team)
+  expect reading_of("Ash,x,ASH,,away") == refused(1, :plays_itself)
 
   (home, away) = each(("Ash", "Elm"), ("Ash", "Bye"), ("Bye", "Elm"), ("Bye", "Bye"))
   huge = "9223372036854775808"
-  expect mistake("{home},x,{away},,away") == "1: {Problem.one_blank_score.message}"
-  expect mistake("{home},x,{away},{huge},away") == "1: {Problem.bad_score.message}"
-  expect mistake("{home},{huge},{away},x,away") == "1: {Problem.huge_score.message}"
-  expect mistake("{home},1,{away},x,away") == "1: {Problem.bad_score.message}"
-  expect mistake("{home},1,{away},0,away") == "1: {Problem.bad_venue.message}"
+  expect reading_of("{home},x,{away},,away") == refused(1, :one_blank_score)
+  expect reading_of("{home},x,{away},{huge},away") == refused(1, :bad_score)
+  expect reading_of("{home},{huge},{away},x,away") == refused(1, :huge_score)
+  expect reading_of("{home},1,{away},x,away") == refused(1, :bad_score)
+  expect reading_of("{home},1,{away},0,away") == refused(1, :bad_venue)
 }
