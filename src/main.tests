@@ -1,16 +1,10 @@
 // These tests run the real main on a simulated machine.
 import server/scenarios { CommandResult, run_command, start_command, write_file }
-import ./samples { sheet_in }
-
-const one_game = "Ash,3,Elm,1\n"
-
-fn with_tool(scene: fn()) {
-  scenarios.run(main, autostart: false, files: [("scores.csv", one_game)], scene)
-}
+import ./outputs { expect_mistake, expect_report, report_of, one_game, with_tool }
 
 test "reads a file or standard input" with scenarios {
   with_tool(() => {
-    expected = CommandResult { stdout: report.text(sheet_in(one_game), :rounded) }
+    expected = CommandResult { stdout: report_of(one_game) }
     expect run_command("scores.csv") == expected
     expect run_command("", input: one_game) == expected
     expect run_command("-", input: one_game) == expected
@@ -81,7 +75,7 @@ test "no number of places is too large" with scenarios {
   with_tool(() => {
     for value in ["02", "9223372036854775807", "9223372036854775808", "9".repeat(6000)] {
       expect run_command("--top {value} scores.csv")
-        == CommandResult { stdout: report.text(sheet_in(one_game), :rounded, 2) }
+        == CommandResult { stdout: report_of(one_game, top: 2) }
     }
   })
 }
@@ -91,12 +85,6 @@ test "a reader that goes away ends the tool with 141" with scenarios {
     process = start_command("scores.csv")
     process.close_output()
     expect process.wait_for_exit(1m) == 141
-  })
-}
-
-fn expect_report(arguments: Str, lines: Str, stdout: Str) {
-  with_tool(() => {
-    expect run_command(arguments, input: lines.replace("; ", "\n")) == CommandResult { stdout }
   })
 }
 
@@ -446,13 +434,6 @@ test "a walkover alone leaves no playoff places" with scenarios {
     No games have been played, so there's nothing to rate.
 
     """)
-}
-
-fn expect_mistake(lines: Str, message: Str) {
-  with_tool(() => {
-    expect run_command("", input: lines.replace("; ", "\n"))
-      == CommandResult { exit_code: 1, stderr: "ratings: {message}\n" }
-  })
 }
 
 test "a ditto mark isn't rated as a team" with scenarios {

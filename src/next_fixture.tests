@@ -1,9 +1,8 @@
-import ./report
-import ./samples { sheet_in }
+import ./outputs { report_of }
 
+// Returns the report's last two lines, with a colon between them.
 fn advice(lines: Str) -> Text {
-  printed = report.text(sheet_in(lines), :rounded)
-  printed.lines().last_items(2).join(":").trim_prefix("Best fixture to play next: ")
+  report_of(lines).lines().last_items(2).join(":").trim_prefix("Best fixture to play next: ")
 }
 
 const weakest = "  No fixture's teams are more weakly linked."
@@ -34,7 +33,7 @@ test "groups of two and two are weighed against groups of four and one" {
 }
 
 test "a large count of pairs has commas" {
-  stars = List.filled_by(31, number => "A,0,A{number},0; B,0,B{number},0").join(";")
+  stars = List.filled_by(31, number => "A,0,A{number},0; B,0,B{number},0").join("; ")
   expect advice("{stars}; A1,,B1,; B,,A,")
     == "B v A:  It lets 1,024 more pairs of teams be compared."
 }

@@ -19,7 +19,7 @@ fn match_for(text: Str) -> Text? {
 test "a chain's ends should meet" { expect match_for("B,1,A,0; A,1,D,0; D,1,C,0") == "B C" }
 
 test "a pair that has met isn't suggested, even if its gap is the widest" {
-  expect match_for("A,0,B,0;" + "A,0,C,0;".repeat(3) + "C,0,D,0;".repeat(3) + "B,0,C,0; B,0,D,0")
+  expect match_for("A,0,B,0; " + "A,0,C,0; ".repeat(3) + "C,0,D,0; ".repeat(3) + "B,0,C,0; B,0,D,0")
     == "A D"
   expect match_for("A,1,B,0; C,1,B,0; C,1,A,0") is none
 }

@@ -1,13 +1,16 @@
 import random
+import server/scenarios
 import ./model
 import ./model_fixtures
 import ./model_report
+import ./outputs { expect_report, report_of, sections_of, unpadded }
 import ./samples {
   RandomGame, RandomGames, Spelling, TypedGame, TypedGames, csv_of, results_of, sheet_in,
 }
 
-test "one group, with a home advantage" {
-  expect text(sheet_in("Ash,5,Elm,0; Elm,0,Ash,1; Oak,1,Elm,1,neutral"), :exact) == """
+test "one group, with a home advantage" with scenarios {
+  lines = "Ash,5,Elm,0; Elm,0,Ash,1; Oak,1,Elm,1,neutral"
+  expect_report("--exact", lines, """
     3 teams, 3 games.
     Home advantage: +2 a game, which is taken out of the results.
 
@@ -21,11 +24,12 @@ test "one group, with a home advantage" {
     Best match to add: Ash v Oak
       Of the teams that haven't met, no two are more weakly linked.
 
-    """
+    """)
 }
 
-test "separate groups get separate tables" {
-  expect text(sheet_in("Ash,9,Elm,0; Fir,1,Oak,0; Oak,2,Yew,2"), :rounded) == """
+test "separate groups get separate tables" with scenarios {
+  lines = "Ash,9,Elm,0; Fir,1,Oak,0; Oak,2,Yew,2"
+  expect_report("", lines, """
     5 teams, 3 games, in 2 groups.
     No chain of games links the groups, so teams in different groups can't be compared.
     Home advantage: this schedule can't reveal one, so none is counted.
@@ -48,48 +52,45 @@ test "separate groups get separate tables" {
     Best match to add: Oak v Ash
       It joins groups 1 and 2, so 6 more pairs of teams could be compared.
 
-    """
+    """)
 }
 
 test "says when rounding hides what decided a rank" {
-  sheet = sheet_in("Ash,0,Elm,0;".repeat(200) + "Ash,0,Elm,1")
-  expect text(sheet, :rounded).contains("1  Elm     201    0.00")
-  expect text(sheet, :rounded).contains("Use --exact")
-  expect not text(sheet, :exact).contains("Use --exact")
-}
-
-fn has_line(games: Str, line: Str) -> Bool {
-  text(sheet_in(games), :rounded).lines().any(printed => printed.words().list().join(" ") == line)
+  lines = "Ash,0,Elm,0; ".repeat(200) + "Ash,0,Elm,1"
+  expect report_of(lines).contains("1  Elm     201    0.00")
+  expect report_of(lines).contains("Use --exact")
+  expect not report_of(lines, :exact).contains("Use --exact")
 }
 
 test "says what each removal would do" {
-  expect has_line("A,5,B,0,neutral; A,0,B,1,neutral", "A 5, B 0 (neutral) B would lead")
-  expect has_line(
-    "A,1,B,0; A,1,B,0; A,0,B,1",
-    "A 1, B 0 (any one of 2) A and B would share the lead",
-  )
-  expect has_line(
-    "A,1,B,0; B,1,C,0; C,0,D,0; D,0,E,0",
-    "B 1, C 0 the group would split in two, led by A and by C, D and E",
-  )
+  expect unpadded(report_of("A,5,B,0,neutral; A,0,B,1,neutral"))
+    .has("A 5, B 0 (neutral) | B would lead")
+  expect unpadded(report_of("A,1,B,0; A,1,B,0; A,0,B,1"))
+    .has("A 1, B 0 (any one of 2) | A and B would share the lead")
+  expect unpadded(report_of("A,1,B,0; B,1,C,0; C,0,D,0; D,0,E,0"))
+    .has("B 1, C 0 | the group would split in two, led by A and by C, D and E")
 }
 
 test "the match may join groups that aren't listed next to each other" {
-  games = "A,1,B,0; C,1,D,0; C,1,D,0; E,1,F,0; F,1,G,0"
-  expect has_line(games, "Best match to add: F v C")
-  expect has_line(games, "It joins groups 1 and 3, so 6 more pairs of teams could be compared.")
+  lines = unpadded(report_of("A,1,B,0; C,1,D,0; C,1,D,0; E,1,F,0; F,1,G,0"))
+  expect lines.has("Best match to add: F v C")
+  expect lines.has("It joins groups 1 and 3, so 6 more pairs of teams could be compared.")
 }
 
 test "a game is listed before the same score at a neutral venue" {
-  printed = text(sheet_in("A,1,B,0,neutral; A,1,B,0; A,0,B,2; B,0,A,0"), :rounded)
-  expect printed.lines()
-      .filter(line => line.contains("A 1, B 0"))
-      .map(line => without_padding(line))
+  lines = unpadded(report_of("A,1,B,0,neutral; A,1,B,0; A,0,B,2; B,0,A,0"))
+  expect lines.filter(line => line.contains("A 1, B 0"))
     == ["A 1, B 0 | B would lead", "A 1, B 0 (neutral) | B would lead"]
 }
 
-expect has_line("A,1,B,0", "There's no unplayed match to suggest, since every two teams have met.")
-expect text(Sheet {}, :rounded) == "No games have been played, so there's nothing to rate.\n"
+test "no match is suggested if every two teams have met" {
+  expect unpadded(report_of("A,1,B,0"))
+    .has("There's no unplayed match to suggest, since every two teams have met.")
+}
+
+test "with no games, there's nothing to rate" {
+  expect report_of("") == "No games have been played, so there's nothing to rate.\n"
+}
 
 // Generated leagues have up to 7 teams, so this reaches more places than teams.
 type FewPlaces = Int where 1 <= it <= 8
@@ -103,12 +104,12 @@ test "shuffling the lines changes nothing" (
   csv = csv_of(games, to_play)
   var shuffled = csv.lines(), generator = random.new(seed)
   generator.shuffle(edit shuffled)
-  expect text(sheet_in(shuffled.join("\n")), :exact, top) == text(sheet_in(csv), :exact, top)
+  expect report_of(shuffled.join("\n"), :exact, top) == report_of(csv, :exact, top)
 }
 
 test "fixtures only add to the end of the report" (games: TypedGames, to_play: TypedGames) {
-  whole = text(sheet_in(csv_of(games, to_play, are_fixtures_first: true)), :exact)
-  expect whole.starts_with(text(sheet_in(csv_of(games)), :exact))
+  whole = report_of(csv_of(games, to_play, are_fixtures_first: true), :exact)
+  expect whole.starts_with(report_of(csv_of(games), :exact))
 }
 
 table ByeSide | home: Bool | away: Bool {
@@ -140,11 +141,7 @@ test "byes never change the report" (
     lines.insert(Int(bye.position) % (lines.size + 1), bye.typed())
   }
 
-  expect text(sheet_in(lines.join("\n")), :exact, top) == text(sheet_in(csv), :exact, top)
-}
-
-fn without_padding(line: Str) -> Text {
-  line.split_text("  ").map(cell => cell.trim()).filter(cell => not cell.is_empty()).join(" | ")
+  expect report_of(lines.join("\n"), :exact, top) == report_of(csv, :exact, top)
 }
 
 fn expect_matches_model(games: [TypedGame], to_play: [TypedGame], top: Places?) {
@@ -162,8 +159,8 @@ fn expect_matches_model(games: [TypedGame], to_play: [TypedGame], top: Places?) 
       }
     }
 
-    printed = text(sheet_in(csv_of(games, to_play, are_fixtures_first: true)), precision, top)
-    expect printed.lines().map(line => without_padding(line)).join("\n") == expected
+    printed = report_of(csv_of(games, to_play, are_fixtures_first: true), precision, top)
+    expect unpadded(printed).join("\n") == expected
   }
 }
 
@@ -208,14 +205,14 @@ test "sparse leagues are reported as the model reports them" (seed: u32, top: Fe
 test "teams that differ only by a flag don't link their opponents" {
   england = "\u{1f3f4}\u{e0067}\u{e0062}\u{e0065}\u{e006e}\u{e0067}\u{e007f}"
   scotland = "\u{1f3f4}\u{e0067}\u{e0062}\u{e0073}\u{e0063}\u{e0074}\u{e007f}"
-  printed = text(sheet_in("Lions {england},3,Ash,0; Lions {scotland},0,Elm,5"), :rounded)
+  printed = report_of("Lions {england},3,Ash,0; Lions {scotland},0,Elm,5")
   expect printed.lines()[0] == "4 teams, 2 games, in 2 groups."
-  expect has_line("{england},3,{scotland},0", "2 teams, 1 game.")
+  expect report_of("{england},3,{scotland},0").lines()[0] == "2 teams, 1 game."
 }
 
-test "a curly apostrophe doesn't make a second team" {
-  games = "St Mary's,3,Oak,0; Oak,1,Elm,1; Elm,2,St Mary’s,0; St Mary's,1,Elm,1"
-  expect text(sheet_in(games), :rounded) == """
+test "a curly apostrophe doesn't make a second team" with scenarios {
+  lines = "St Mary's,3,Oak,0; Oak,1,Elm,1; Elm,2,St Mary’s,0; St Mary's,1,Elm,1"
+  expect_report("", lines, """
     3 teams, 4 games.
     Home advantage: +1.44 a game, which is taken out of the results.
 
@@ -228,13 +225,13 @@ test "a curly apostrophe doesn't make a second team" {
 
     There's no unplayed match to suggest, since every two teams have met.
 
-    """
+    """)
 }
 
-test "any apostrophe is ordered as the straight one, and shown as it was typed" {
-  games = "O’Neil,1,Oak,1,neutral; O’Neil,2,Elm,0,neutral; Oak,2,Elm,0,neutral;"
+test "any apostrophe is ordered as the straight one, and shown as it was typed" with scenarios {
+  lines = "O’Neil,1,Oak,1,neutral; O’Neil,2,Elm,0,neutral; Oak,2,Elm,0,neutral; "
     + "Elm,0,O\u{2018}Neil,2,neutral; O\u{2bc}Neil,0,Oak,0,neutral"
-  expect text(sheet_in(games), :exact) == """
+  expect_report("--exact", lines, """
     3 teams, 5 games.
     Home advantage: this schedule can't reveal one, so none is counted.
 
@@ -247,12 +244,12 @@ test "any apostrophe is ordered as the straight one, and shown as it was typed" 
 
     There's no unplayed match to suggest, since every two teams have met.
 
-    """
+    """)
 }
 
-test "a missing apostrophe or a Turkish capital still makes another team" {
-  games = "St Mary’s,2,St Marys,0; St Marys,1,St Mary's,1; IŞIK,3,Işık,0"
-  expect text(sheet_in(games), :rounded) == """
+test "a missing apostrophe or a Turkish capital still makes another team" with scenarios {
+  lines = "St Mary’s,2,St Marys,0; St Marys,1,St Mary's,1; IŞIK,3,Işık,0"
+  expect_report("", lines, """
     4 teams, 3 games, in 2 groups.
     No chain of games links the groups, so teams in different groups can't be compared.
     Home advantage: +1.00 a game, which is taken out of the results.
@@ -274,14 +271,14 @@ test "a missing apostrophe or a Turkish capital still makes another team" {
     Best match to add: IŞIK v St Mary's
       It joins groups 1 and 2, so 4 more pairs of teams could be compared.
 
-    """
+    """)
 }
 
-test "pasted scores are reported without their direction marks" {
-  games = "\u{200f}home,home score,away,away score\nAsh\u{200e},1,Elm,\u{202d}0\u{202c}\n\u{200e}\n"
+test "pasted scores are reported without their direction marks" with scenarios {
+  lines = "\u{200f}home,home score,away,away score\nAsh\u{200e},1,Elm,\u{202d}0\u{202c}\n\u{200e}\n"
     + "\u{2068}\"Oak, Old\"\u{2069},2,\u{202a}Ash\u{202c},2,neutral\u{200f}\n"
     + "E\u{61c}lm,0,\"\u{202e}Oak, Old\",3\n"
-  expect text(sheet_in(games), :rounded) == """
+  expect_report("", lines, """
     3 teams, 3 games.
     Home advantage: -1.00 a game, which is taken out of the results.
 
@@ -295,12 +292,13 @@ test "pasted scores are reported without their direction marks" {
 
     There's no unplayed match to suggest, since every two teams have met.
 
-    """
+    """)
 }
 
-test "the other groups still count toward the home advantage once a game is removed" {
-  games = "Oak,0,Hazel,2; Oak,2,Hazel,1; Oak,1,Hazel,1; Hazel,0,Oak,2; Elm,0,Cedar,0; Elm,1,Cedar,0"
-  expect text(sheet_in(games), :rounded) == """
+test "the other groups still count toward the home advantage once a game is removed"
+    with scenarios {
+  lines = "Oak,0,Hazel,2; Oak,2,Hazel,1; Oak,1,Hazel,1; Hazel,0,Oak,2; Elm,0,Cedar,0; Elm,1,Cedar,0"
+  expect_report("", lines, """
     4 teams, 6 games, in 2 groups.
     No chain of games links the groups, so teams in different groups can't be compared.
     Home advantage: -1.17 a game, which is taken out of the results.
@@ -321,12 +319,12 @@ test "the other groups still count toward the home advantage once a game is remo
     Best match to add: Cedar v Hazel
       It joins groups 1 and 2, so 4 more pairs of teams could be compared.
 
-    """
+    """)
 }
 
 fn playoff_section(games: Str, places: Places) -> Text? {
-  sections = text(sheet_in(games), :rounded, places).split_text("\n\n").list()
-  sections[try sections.find_where(section => section.starts_with("Playoff places"))]
+  sections_of(report_of(games, top: places))
+    .first_where(section => section.starts_with("Playoff places"))
 }
 
 test "teams in different groups are never ranked against each other for the playoffs" {
@@ -349,10 +347,10 @@ test "the playoff places only add their section" (
   to_play: TypedGames,
   places: FewPlaces,
 ) {
-  sheet = sheet_in(csv_of(games, to_play))
+  csv = csv_of(games, to_play)
   precision = each(Precision.all)
-  sections = text(sheet, precision, places).split_text("\n\n").list()
+  sections = sections_of(report_of(csv, precision, places))
   others = sections.filter(section => not section.starts_with("Playoff places"))
-  expect others.join("\n\n") == text(sheet, precision)
-  expect sections.size - others.size == if sheet.results.is_empty() { 0 } else { 1 }
+  expect others.join("\n\n") == report_of(csv, precision)
+  expect sections.size - others.size == if sheet_in(csv).results.is_empty() { 0 } else { 1 }
 }

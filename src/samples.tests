@@ -37,9 +37,11 @@ pub fn game(home: Str, home_score: Int, away: Str, away_score: Int) -> Result {
   Result { home, away, home_score, away_score, is_neutral: false }
 }
 
-// Reads lines that are separated by semicolons.
-pub fn sheet_in(text: Str) -> Sheet {
-  scores.parse(text.replace(";", "\n")) catch e { panic("a test's scores are wrong: {e.message}") }
+// The tests write a short sheet on one line, with "; " between its rows.
+pub fn with_line_breaks(lines: Str) -> Text { lines.replace("; ", "\n") }
+
+pub fn sheet_in(lines: Str) -> Sheet {
+  scores.parse(with_line_breaks(lines)) catch e { panic("a test's scores are wrong: {e.message}") }
 }
 
 pub fn results_in(text: Str) -> List<Result> { sheet_in(text).results }
