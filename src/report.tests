@@ -3,10 +3,8 @@ import server/scenarios
 import ./model
 import ./model_fixtures
 import ./model_report
-import ./outputs { expect_report, report_of, sections_of, unpadded }
-import ./samples {
-  RandomGame, RandomGames, Spelling, TypedGame, TypedGames, csv_of, results_of, sheet_in,
-}
+import ./outputs { expect_report, report_of, unpadded }
+import ./samples { FewPlaces, RandomGame, Spelling, TypedGame, TypedGames, csv_of, results_of }
 
 test "one group, with a home advantage" with scenarios {
   lines = "Ash,5,Elm,0; Elm,0,Ash,1; Oak,1,Elm,1,neutral"
@@ -91,9 +89,6 @@ test "no match is suggested if every two teams have met" {
 test "with no games, there's nothing to rate" {
   expect report_of("") == "No games have been played, so there's nothing to rate.\n"
 }
-
-// Generated leagues have up to 7 teams, so this reaches more places than teams.
-type FewPlaces = Int where 1 <= it <= 8
 
 test "shuffling the lines changes nothing" (
   games: TypedGames,
@@ -320,37 +315,4 @@ test "the other groups still count toward the home advantage once a game is remo
       It joins groups 1 and 2, so 4 more pairs of teams could be compared.
 
     """)
-}
-
-fn playoff_section(games: Str, places: Places) -> Text? {
-  sections_of(report_of(games, top: places))
-    .first_where(section => section.starts_with("Playoff places"))
-}
-
-test "teams in different groups are never ranked against each other for the playoffs" {
-  games = "Ash,9,Elm,0; Yew,1,Oak,0; Oak,2,Fir,2; Ash,,Yew,; Ash,,Hazel,"
-  expect playoff_section(games, each(1..5))
-    == "Playoff places can't be decided yet, since teams in different groups can't be compared."
-  expect playoff_section(games, each(5, 6)) == """
-    Playoff places: every rated team, listed by group
-      Group 1: Yew, Fir and Oak
-      Group 2: Ash and Elm
-    """
-}
-
-test "with no games, there are no playoff places" {
-  expect playoff_section(each("", "Ash,,Elm,"), 2) is none
-}
-
-test "the playoff places only add their section" (
-  games: TypedGames,
-  to_play: TypedGames,
-  places: FewPlaces,
-) {
-  csv = csv_of(games, to_play)
-  precision = each(Precision.all)
-  sections = sections_of(report_of(csv, precision, places))
-  others = sections.filter(section => not section.starts_with("Playoff places"))
-  expect others.join("\n\n") == report_of(csv, precision)
-  expect sections.size - others.size == if sheet_in(csv).results.is_empty() { 0 } else { 1 }
 }

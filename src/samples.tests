@@ -17,6 +17,9 @@ pub data RandomGame {
 
 pub type RandomGames = List<RandomGame> where it.size <= 14
 
+// Generated leagues have up to 7 teams, so this reaches more places than teams.
+pub type FewPlaces = Int where 1 <= it <= 8
+
 // Leaves out the games in which a team would play itself, which the program refuses to read.
 pub fn results_of(games: [RandomGame]) -> List<Result> {
   games.filter(meant => meant.home != meant.away).map(meant => Result {
