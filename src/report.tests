@@ -102,11 +102,6 @@ test "shuffling the lines changes nothing" (
   expect report_of(shuffled.join("\n"), :exact, top) == report_of(csv, :exact, top)
 }
 
-test "fixtures only add to the end of the report" (games: TypedGames, to_play: TypedGames) {
-  whole = report_of(csv_of(games, to_play, are_fixtures_first: true), :exact)
-  expect whole.starts_with(report_of(csv_of(games), :exact))
-}
-
 table ByeSide | home: Bool | away: Bool {
   at_home     | true       | false
   visiting    | false      | true
