@@ -121,104 +121,6 @@ test "an undecided opponent doesn't join two groups" with scenarios {
   expect_mistake(lines, "line 3: a team is still to be decided, so name it or remove the line")
 }
 
-test "a heading with blank score cells isn't a fixture" with scenarios {
-  lines = "Home,,Away,; Ash,3,Elm,0; Elm,2,Oak,1; Oak,,Ash,"
-  expect_report("", lines, """
-    3 teams, 2 games.
-    Home advantage: this schedule can't reveal one, so none is counted.
-
-    Rank  Team  Games  Rating  = Results  + Opposition
-       1  Ash       1   +2.33      +3.00         -0.67
-       2  Elm       2   -0.67      -1.00         +0.33
-       3  Oak       1   -1.67      -1.00         -0.67
-
-    Removing any one of these games would change the leader:
-      Ash 3, Elm 0  Ash would have no games, and Elm would lead
-
-    Best match to add: Ash v Oak
-      Of the teams that haven't met, no two are more weakly linked.
-      It's already a fixture.
-
-    Still to play: 1 fixture
-      Oak v Ash  Ash by 4.00
-    Once these are played, the league will be in 1 group.
-
-    Best fixture to play next: Oak v Ash
-      No fixture's teams are more weakly linked.
-
-    """)
-}
-
-test "a heading may say \"team\", or have a blank fifth cell" with scenarios {
-  lines = "home,home score,away,away score,; Ash,2,Elm,0,; "
-    + "Home team, Home score, Away team, Away score; Elm,1,Oak,1,neutral; HOME,,AWAY,,Venue"
-  expect_report("--top 1", lines, """
-    3 teams, 2 games.
-    Home advantage: this schedule can't reveal one, so none is counted.
-
-    Rank  Team  Games  Rating  = Results  + Opposition
-       1  Ash       1   +1.33      +2.00         -0.67
-      =2  Elm       2   -0.67      -1.00         +0.33
-      =2  Oak       1   -0.67       0.00         -0.67
-
-    Playoff places: Ash
-
-    Removing any one of these games would change the leader:
-      Ash 2, Elm 0  Ash would have no games, and Elm and Oak would share the lead
-
-    Best match to add: Ash v Oak
-      Of the teams that haven't met, no two are more weakly linked.
-
-    """)
-}
-
-test "teams whose names are near a heading, a ditto mark or TBD are still rated" with scenarios {
-  lines = "Home,1,Away,2; “Oak”,3,Home,0; TBD United,1,Away,1; Home,,Away,,neutral"
-  expect_report("--exact", lines, """
-    4 teams, 3 games.
-    Home advantage: this schedule can't reveal one, so none is counted.
-
-    Rank  Team        Games  Rating  = Results  + Opposition
-       1  “Oak”           1    +7/4         +3          -5/4
-      =2  Away            2    -1/4       +1/2          -3/4
-      =2  TBD United      1    -1/4          0          -1/4
-       4  Home            2    -5/4         -2          +3/4
-
-    Removing any one of these games would change the leader:
-      Home 1, Away 2   the group would split in two, led by “Oak” and by Away and TBD United
-      “Oak” 3, Home 0  “Oak” would have no games, and Away and TBD United would share the lead
-
-    Best match to add: TBD United v “Oak”
-      Of the teams that haven't met, no two are more weakly linked.
-
-    Still to play: 1 fixture
-      Home v Away (neutral)  Away by 1
-    Once these are played, the league will be in 1 group.
-
-    Best fixture to play next: Home v Away (neutral)
-      No fixture's teams are more weakly linked.
-
-    """)
-}
-
-test "the help's names for the columns are a heading" with scenarios {
-  with_tool(() => {
-    (_, some(rest)) = run_command("--help").stdout.cut_text("game: ") else panic("no columns")
-    (columns, _) = rest.cut('.')
-    expect run_command("", input: "{columns}\n{one_game}") == run_command("", input: one_game)
-  })
-}
-
-test "a missing closing quote is blamed on its own line" with scenarios {
-  lines = `"Oak, J,1,Ash,0; Ash,3,Elm,0; Elm,2,Yew,1; "Fir, K",1,Ash,0`
-  expect_mistake(lines, "line 1: there's text after a cell's closing quote")
-}
-
-test "a mistake in a row of two lines names the first" with scenarios {
-  lines = `Ash,1,Elm,0; "Oak; Juniors"x,1,Ash,0`
-  expect_mistake(lines, "line 2: there's text after a cell's closing quote")
-}
-
 test "a character that was saved as Windows-1252 has a line number" with scenarios {
   with_tool(() => {
     write_file("windows.csv", concat(["Ash,3,Elm,0\nSt Mary", [0x92], "s,1,Oak,0\n"]))

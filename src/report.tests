@@ -192,27 +192,6 @@ test "sparse leagues are reported as the model reports them" (seed: u32, top: Fe
   expect_matches_model(games, even_games(edit generator, fixture_count), top)
 }
 
-test "pasted scores are reported without their direction marks" with scenarios {
-  lines = "\u{200f}home,home score,away,away score\nAsh\u{200e},1,Elm,\u{202d}0\u{202c}\n\u{200e}\n"
-    + "\u{2068}\"Oak, Old\"\u{2069},2,\u{202a}Ash\u{202c},2,neutral\u{200f}\n"
-    + "E\u{61c}lm,0,\"\u{202e}Oak, Old\",3\n"
-  expect_report("", lines, """
-    3 teams, 3 games.
-    Home advantage: -1.00 a game, which is taken out of the results.
-
-    Rank  Team      Games  Rating  = Results  + Opposition
-      =1  Ash           2   +0.67      +1.00         -0.33
-      =1  Oak, Old      2   +0.67      +1.00         -0.33
-       3  Elm           2   -1.33      -2.00         +0.67
-
-    Removing any one of these games would change the leader:
-      Oak, Old 2, Ash 2 (neutral)  Oak, Old would lead
-
-    There's no unplayed match to suggest, since every two teams have met.
-
-    """)
-}
-
 test "the other groups still count toward the home advantage once a game is removed"
     with scenarios {
   lines = "Oak,0,Hazel,2; Oak,2,Hazel,1; Oak,1,Hazel,1; Hazel,0,Oak,2; Elm,0,Cedar,0; Elm,1,Cedar,0"

@@ -1,15 +1,7 @@
 import random
 import tasks
-import ./samples { TypedGames, csv_of, game, results_of }
-
-type Reading = read(Sheet) | refused(Int, Text)
-
-fn reading_of(text: Str) -> Reading {
-  sheet = parse(text) catch e { return :refused(e.line, e.message) }
-  :read(sheet)
-}
-
-fn refused(line: Int, problem: Problem) -> Reading { :refused(line, problem.message) }
+import ./reading/helpers { Export, LineEnd, quoted, reading_of, refused, respelled }
+import ./samples { game, results_of }
 
 test "reads a game from each row, and keeps repeats" {
   expect parse("Ash,3,Elm,1\nAsh,3,Elm,1,\nElm,0,Oak,0,Neutral").results == [
@@ -26,12 +18,6 @@ test "reads what a spreadsheet or a person writes" {
   expect parse("").results.is_empty()
 }
 
-test "a heading is skipped wherever it is, but only if it's whole" {
-  expect parse("Ash,3,Elm,1\nhome,home score,away,away score\nElm,0,Oak,0").results
-    == [game("Ash", 3, "Elm", 1), game("Elm", 0, "Oak", 0)]
-  expect reading_of("Ash,3,Elm,1\nHome") == refused(2, :wrong_cell_count)
-}
-
 test "a row may end in any of the usual ways" {
   expect parse("Ash,3,Elm,1{each("\n", "\r\n", "\r")}Elm,0,Oak,0").results
     == [game("Ash", 3, "Elm", 1), game("Elm", 0, "Oak", 0)]
@@ -43,17 +29,6 @@ test "each kind of line end counts as one line" {
 
 test "a line break or a tab in a name is a space" {
   expect parse("\"Old{each("\n", "\t")}Elm\",1,Ash,0").results == [game("Old Elm", 1, "Ash", 0)]
-}
-
-test "a direction mark beside a name or a score is ignored" {
-  mark = each("\u{200e}", "\u{202e}")
-  expect parse("Ash{mark},1,Elm,0").results == [game("Ash", 1, "Elm", 0)]
-  expect parse("Ash,1{mark},Elm,0").results == [game("Ash", 1, "Elm", 0)]
-}
-
-test "direction marks don't hide a blank name or another control character" {
-  expect reading_of("Ash,1,Elm,0\n\u{200e}\u{200f},1,Elm,0\n") == refused(2, :blank_name)
-  expect reading_of("Ash\u{200e},1,Elm,0\nOak\u{1b},1,Elm,0\n") == refused(2, :unsafe_name)
 }
 
 test "names the line of the first mistake" {
@@ -84,149 +59,11 @@ test "a team can't play itself under another apostrophe" {
   expect reading_of("Ash,1,Elm,0\nSt Mary's,1,St Mary’s,0\n") == refused(2, :plays_itself)
 }
 
-test "ditto marks are refused, and don't swallow the games between them" {
-  expect reading_of("Ash,1,Elm,0\n\",2,Oak,0\n\",3,Yew,1")
-    == :refused(2, "a quote runs on into another game's line")
-  expect reading_of("Ash,1,Elm,0\nOak,2,\",0\nFir,1,Ash,1\nYew,3,\",1")
-    == :refused(2, "a quote runs on into another game's line")
-}
-
-test "a name may have a comma and a line break, or many commas" {
-  expect parse("\"Elm,\nOld\",1,\"Ash, Oak, Yew, Fir\",0").results
-    == [game("Elm, Old", 1, "Ash, Oak, Yew, Fir", 0)]
-}
-
-// Ways to type a name, with its quotes right or wrong.
-table Quoting | typed: Str {
-  bare        | "Ash"
-  quoted      | "\"Ash, Old\""
-  unclosed    | "\"Ash, Old"
-  unopened    | "Ash, Old\""
-  ditto       | "\""
-  spaced      | " \" "
-}
-
-test "whatever the quotes, each line's game is read or the scores are refused" {
-  line_end = each("\n", "\r\n", "\r")
-  score = each("1", "")
-  var lines = List<Text>()
-  for home in Quoting.all {
-    for away in Quoting.all {
-      lines.push("{home.typed},{score},{away.typed.replace("Ash", "Elm")},{score}")
-    }
-  }
-
-  for first in lines {
-    for last in lines {
-      for between in ["", "Oak,2,Yew,2,neutral{line_end}"] {
-        sheet = parse("{first}{line_end}{between}{last}") catch _ { continue }
-        expect sheet.results.size + sheet.fixtures.size == if between.is_empty() { 2 } else { 3 }
-      }
-    }
-  }
-}
-
-test "a second export's heading is skipped, and its games are read" {
-  expected = [game("Ash", 3, "Elm", 1), game("Elm", 0, "Oak", 0)]
-  start = "\u{feff}\"home\",\"home score\",\"away\",\"away score\"\r\n"
-  expect parse("{start}\"Ash\",3,\"Elm\",1\r\n{start}\"Elm\",0,\"Oak\",0\r\n").results == expected
-  expect parse("Ash,3,Elm,1\nhome,home score,away,away score\rElm,0,Oak,0\r").results == expected
-}
-
-table LineEnd | typed: Str {
-  lf          | "\n"
-  cr_lf       | "\r\n"
-  cr          | "\r"
-}
-
-table Opening | typed: Str {
-  game        | ""
-  empty_line  | " "
-  empty_cells | ",,,"
-}
-
-// The ways that programs differ when they save the same scores.
-data Export {
-  games: samples.RandomGames,
-  has_mark: Bool,
-  opening: Opening,
-  has_heading: Bool,
-  is_quoted: Bool,
-  line_end: LineEnd,
-}
-
 type Exports = List<Export> where it.size <= 4
-
-fn Export.saved(self) -> Text {
-  var rows = results_of(@games).map(played => {
-    venue = if played.is_neutral { "neutral" } else { "" }
-    "{played.home},{played.home_score},{played.away},{played.away_score},{venue}"
-  })
-
-  if @has_heading { rows.insert(0, "Home,Home score,Away,Away score,Venue") }
-  if @is_quoted { rows = rows.map(row => "\"{row.replace(",", "\",\"")}\"") }
-  if @opening != :game { rows.insert(0, @opening.typed) }
-  mark = if @has_mark { "\u{feff}" } else { "" }
-  mark + rows.map(row => row + @line_end.typed).join("")
-}
 
 test "files that are joined are read as all of their games" (exports: Exports) {
   expect parse(exports.map(export => export.saved()).join("")).results
     == exports.flat_map(export => results_of(export.games))
-}
-
-const direction_marks = "\u{61c}\u{200e}\u{200f}\u{202a}\u{202b}\u{202c}\u{202d}\u{202e}"
-  + "\u{2066}\u{2067}\u{2068}\u{2069}"
-
-test "no direction mark, in any place, changes the games or the mistake that's found" {
-  text = each(
-    "\u{feff}Home,Home score,Away,Away score\n,,,\n\n \"Elm, \"\"Old\"\"\" ,10,Ash,0,neutral\r",
-    "Cafe\u{301}  FC,1,🏴\u{e0067}\u{e0062}\u{e0073}\u{e0063}\u{e0074}\u{e007f},0,",
-    "Ash,1,Elm,0\r\n\r\nAsh,1,ASH,0",
-    "Ash,1,,0",
-    "Ash,,Elm,0",
-    "Ash,,Elm, ,neutral\nOak,,Bye,",
-    "Ash\u{1b},1,Elm,0",
-    "\",2,Oak,0\n\",3,Yew,1",
-    "",
-  )
-
-  for mark in direction_marks.chars {
-    for at in 0..=text.size {
-      before = text.slice(0, at) else continue  // It's none in the middle of a character.
-      expect reading_of("{before}{mark}{text[at..]}") == reading_of(text)
-    }
-  }
-}
-
-test "scores that are strewn with direction marks are read as they were meant" (
-  export: Export,
-  seed: u32,
-) {
-  marks = direction_marks.char_list()
-  var generator = random.new(seed), marked = ""
-  for character in export.saved().chars {
-    while generator.below(3) == 0 { marked.push_char(marks[generator.below(marks.size)]) }
-    marked.push_char(character)
-  }
-
-  expect parse(marked).results == results_of(export.games)
-}
-
-test "any other control character in a name is refused, and any other unseen one is kept" {
-  for code in 0..=0x10ffff {
-    character = Char.of(u32(code)) else continue
-    is_control = unicode.category(character).label == "Cc"
-    if not is_control and not unicode.is_default_ignorable(character) { continue }
-    if character.is_space() or "\u{feff}{direction_marks}".contains("{character}") { continue }
-
-    name = "A{character}sh"
-    if is_control {
-      expect reading_of("{name},1,Elm,0") == refused(1, :unsafe_name)
-    } else {
-      expect parse("{name},1,Elm,0").results == [game(name, 1, "Elm", 0)]
-    }
-  }
 }
 
 test "a line with both scores blank is a fixture, and repeats are kept" {
@@ -283,8 +120,6 @@ test "a longer name isn't a bye" {
   }
 }
 
-fn quoted(cell: Str) -> Text { "\"{cell.replace("\"", "\"\"")}\"" }
-
 // Tries the name on either side of a game, a fixture and a bye, and on both sides at once.
 fn expect_refused_everywhere(name: Str, message: Str) {
   cell = if name.has('"') { quoted(name) } else { copy name }
@@ -328,26 +163,6 @@ test "of all signs and modifier letters, just the ten quote marks are ditto mark
   expect dittos == quote_marks.char_list().sorted()
 }
 
-// Types the words in any mix of cases, with any spacing, and with invisible characters among them.
-fn respelled(words: Str, edit generator: random.Rng) -> Text {
-  spaces = [" ", "  ", "\t", "\u{a0}"]
-  unseen = ["", "", "", "\u{ad}", "\u{200b}", "\u{200e}"]
-  var typed = ""
-  for character in " {words} ".chars {
-    typed += if character == ' ' {
-      spaces[generator.below(spaces.size)]
-    } else if generator.below(2) == 0 {
-      "{character}".upper_ascii()
-    } else {
-      "{character}".lower_ascii()
-    }
-
-    typed += unseen[generator.below(unseen.size)]
-  }
-
-  if generator.below(2) == 0 { typed } else { unicode.trim(typed) }
-}
-
 test "an undecided team is refused under any spelling, but a longer name isn't" (seed: u32) {
   var generator = random.new(seed)
   for word in ["TBD", "TBC", "TBA"] {
@@ -365,61 +180,6 @@ test "of all names of up to three letters, just TBA, TBC and TBD are refused" {
   names = letters + pairs + pairs.flat_map(pair => letters.map(third => pair + third))
   expect names.filter(name => reading_of("{name},2,Rovers,0") is not :read(_))
     == ["TBA", "TBC", "TBD"]
-}
-
-// Every heading, as its cells.
-fn all_headings() -> List<List<Text>> {
-  var headings = List<List<Text>>()
-  for home in ["home", "home team"] {
-    for home_score in ["home score", ""] {
-      for away in ["away", "away team"] {
-        for away_score in ["away score", ""] {
-          cells: List<Text> = [home, home_score, away, away_score]
-          headings.extend([cells, cells + ["venue"], cells + [""]])
-        }
-      }
-    }
-  }
-
-  headings
-}
-
-test "no heading, in any place or spelling, changes what's read" (
-  games: TypedGames,
-  to_play: TypedGames,
-  seed: u32,
-) {
-  plain = csv_of(games, to_play)
-  var generator = random.new(seed), lines = plain.lines().map(line => "{line}")
-  for heading in all_headings() {
-    cells = heading.map(words => {
-      cell = respelled(words, edit generator)
-      if generator.below(2) == 0 { cell } else { quoted(cell) }
-    })
-
-    lines.insert(generator.below(lines.size + 1), cells.join(","))
-  }
-
-  expect reading_of(lines.join("\n")) == :read(parse(plain))
-}
-
-test "a row that's one cell away from a heading is read or refused, and never skipped" {
-  headings = all_headings()
-  words = Set.of(headings.flat_map(cells => cells) + ["neutral", "score", "team", "Ash", "1"])
-  for heading in headings {
-    var rows = [heading[..3].map(cell => copy cell)] + words.map(word => heading + [word])
-    for at in 0..heading.size {
-      for word in words {
-        var row = copy heading
-        row[at] = word
-        rows.push(row)
-      }
-    }
-
-    for row in rows.filter(row => not headings.has(row)) {
-      expect reading_of(row.join(",")) != :read(Sheet {})
-    }
-  }
 }
 
 table SoundRow | typed: Str {
@@ -472,18 +232,6 @@ test "among sound rows, any mistake names the first line of its own row" (
         and line == before.count("\n") + 1
     }
   }
-}
-
-test "any other row that's shaped like a match is read as one" {
-  expect parse("Ash,3,(Bye),0\nAsh,3,Bye week,0\nHome total,6,Away total,0\nWeek 1,,12 Sept,")
-    == Sheet {
-      results: [
-        game("Ash", 3, "(Bye)", 0),
-        game("Ash", 3, "Bye week", 0),
-        game("Home total", 6, "Away total", 0),
-      ],
-      fixtures: [Fixture { home: "Week 1", away: "12 Sept", is_neutral: false }],
-    }
 }
 
 // Each row mends the mistake that was named in the row above, and keeps those that are checked
