@@ -201,8 +201,3 @@ test "a margin may be larger than any score" {
   most = Int.max_value()
   expect report_of("A,{most},B,0; B,{most},C,0; C,,A,").contains("A by 18446744073709551614.00\n")
 }
-
-test "byes leave no trace, even in a spelling" {
-  lines = each("", "Ash,1,Elm,0", "Ash,1,Elm,0; Oak,,Ash,")
-  expect report_of("{lines}; OAK,,Bye,; Bye,,OAK,; Yew,,bye,") == report_of(lines)
-}

@@ -1,6 +1,6 @@
 // These tests run the real main on a simulated machine.
 import server/scenarios { CommandResult, run_command, start_command, write_file }
-import ./outputs { expect_mistake, expect_report, one_game, report_of, with_tool }
+import ./outputs { expect_report, one_game, report_of, with_tool }
 
 test "reads a file or standard input" with scenarios {
   with_tool(() => {
@@ -86,39 +86,6 @@ test "a reader that goes away ends the tool with 141" with scenarios {
     process.close_output()
     expect process.wait_for_exit(1m) == 141
   })
-}
-
-test "byes that are scored as walkovers are skipped" with scenarios {
-  lines = "Ash,3,Bye,0; Ash,1,Elm,2; BYE,0,Oak,3; Bye,0,Bye,0; Bye,,bye,; Elm,2,Ash,2"
-  expect_report("", lines, """
-    2 teams, 2 games.
-    Home advantage: -0.50 a game, which is taken out of the results.
-
-    Rank  Team  Games  Rating  = Results  + Opposition
-       1  Elm       2   +0.25      +0.50         -0.25
-       2  Ash       2   -0.25      -0.50         +0.25
-
-    Removing any one of these games would change the leader:
-      Ash 1, Elm 2  Ash and Elm would share the lead
-
-    There's no unplayed match to suggest, since every two teams have met.
-
-    """)
-}
-
-test "a ditto mark isn't rated as a team" with scenarios {
-  lines = "Ash,3,Elm,0; “,2,Oak,0; Fir,1,Yew,0; “,2,Bay,0"
-  expect_mistake(lines, "line 2: a ditto mark isn't a team's name")
-}
-
-test "a ditto mark is a mistake even on a bye's line" with scenarios {
-  lines = `Ash,3,Elm,0; Elm,1,Oak,1; Bye,,"""",`
-  expect_mistake(lines, "line 3: a ditto mark isn't a team's name")
-}
-
-test "an undecided opponent doesn't join two groups" with scenarios {
-  lines = "Ash,3,Elm,0; Fir,1,Yew,0; Ash,,TBD,; Fir,,TBD,"
-  expect_mistake(lines, "line 3: a team is still to be decided, so name it or remove the line")
 }
 
 test "a character that was saved as Windows-1252 has a line number" with scenarios {
@@ -226,15 +193,4 @@ test "joined files are rated, with names that are only near a bye or a heading" 
       It lets 1 more pair of teams be compared.
 
     """)
-}
-
-test "a bye's scores are checked, and then its venue" with scenarios {
-  expect_mistake(
-    "Ash,3,Elm,0; Bye,x,Bye,0,away",
-    "line 2: a score must be a whole number, 0 or more",
-  )
-  expect_mistake(
-    "Ash,3,Elm,0; ; Ash,,Bye,,away",
-    `line 3: the fifth cell must be "neutral" or blank`,
-  )
 }

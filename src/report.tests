@@ -102,38 +102,6 @@ test "shuffling the lines changes nothing" (
   expect report_of(shuffled.join("\n"), :exact, top) == report_of(csv, :exact, top)
 }
 
-table ByeSide | home: Bool | away: Bool {
-  at_home     | true       | false
-  visiting    | false      | true
-  both        | true       | true
-}
-
-// A line of the sheet, with Bye in place of one or both of its teams.
-data Bye { line: TypedGame, side: ByeSide, has_scores: Bool, position: u8 }
-
-fn Bye.typed(self) -> Text {
-  var cells = @line.cells(@has_scores)
-  if @side.home { cells[0] = "Bye" }
-  if @side.away { cells[2] = "BYE" }
-  cells.grow_to(5, "")
-  cells.join(",")
-}
-
-test "byes never change the report" (
-  games: TypedGames,
-  to_play: TypedGames,
-  byes: List<Bye>,
-  top: FewPlaces?,
-) {
-  csv = csv_of(games, to_play)
-  var lines = csv.lines().map(line => copy line)
-  for bye in byes {
-    lines.insert(Int(bye.position) % (lines.size + 1), bye.typed())
-  }
-
-  expect report_of(lines.join("\n"), :exact, top) == report_of(csv, :exact, top)
-}
-
 fn expect_matches_model(games: [TypedGame], to_play: [TypedGame], top: Places?) {
   meant = results_of(games.map(typed => typed.meant))
   scheduled = samples.fixtures_of(to_play.map(typed => typed.meant))

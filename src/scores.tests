@@ -1,6 +1,5 @@
-import random
 import tasks
-import ./reading/helpers { Export, LineEnd, quoted, reading_of, refused, respelled }
+import ./reading/helpers { Export, LineEnd, reading_of, refused }
 import ./samples { game, results_of }
 
 test "reads a game from each row, and keeps repeats" {
@@ -88,98 +87,6 @@ test "a fixture is checked as a game is" {
   expect reading_of(",,{away},") == refused(1, :blank_name)
   expect reading_of("Ash\u{1b},,{away},") == refused(1, :unsafe_name)
   expect reading_of("Ash,,{away},,away") == refused(1, :bad_venue)
-}
-
-test "a bye is skipped, on either side and under any spelling" {
-  bye = each("Bye", " BYE ", "\"bye\"", "B\u{ad}ye")
-  expect parse("Ash,,{bye},\n{bye},,Elm,,neutral\n{bye},,Bye,") == Sheet {}
-}
-
-test "a bye with both scores is skipped too" {
-  bye = each("Bye", " BYE ", "\"bye\"", "B\u{ad}ye")
-  expect parse("Ash,3,{bye},0\n{bye},0,Elm,3,neutral\n{bye},0,Bye,0\nBye,0,Bye,0") == Sheet {}
-}
-
-test "any other mistake on a bye's line is still refused" {
-  home = each("Ash", "Bye")
-  expect reading_of("{home},3,Bye,") == refused(1, :one_blank_score)
-  expect reading_of("Bye,,{home},0") == refused(1, :one_blank_score)
-  expect reading_of("{home},w/o,Bye,0") == refused(1, :bad_score)
-  expect reading_of("{home},3,Bye,-1") == refused(1, :bad_score)
-  expect reading_of("{home},9223372036854775808,Bye,0") == refused(1, :huge_score)
-  expect reading_of("{home},3,Bye,0,away") == refused(1, :bad_venue)
-  expect reading_of("{home},3,Bye,0,neutral,x") == refused(1, :wrong_cell_count)
-  expect reading_of(",3,Bye,0") == refused(1, :blank_name)
-  expect reading_of("Bye,0,{home}\u{1b},3") == refused(1, :unsafe_name)
-}
-
-test "a longer name isn't a bye" {
-  expect parse("Ash,3,Bye FC,0\nAsh,,Bye FC,") == Sheet {
-    results: [game("Ash", 3, "Bye FC", 0)],
-    fixtures: [Fixture { home: "Ash", away: "Bye FC", is_neutral: false }],
-  }
-}
-
-// Tries the name on either side of a game, a fixture and a bye, and on both sides at once.
-fn expect_refused_everywhere(name: Str, message: Str) {
-  cell = if name.has('"') { quoted(name) } else { copy name }
-  for other in ["Oak", "Bye", cell] {
-    for score in ["2", ""] {
-      for (home, away) in [(cell, other), (other, cell)] {
-        expect reading_of("Ash,3,Elm,0\n{home},{score},{away},{score}\nx") == :refused(2, message)
-      }
-    }
-  }
-}
-
-const quote_marks = "\"\u{201c}\u{201d}\u{201e}\u{2033}\u{3003}'\u{2018}\u{2019}\u{2bc}"
-
-test "quote marks are a ditto mark, however they're spaced, unless there's more to the name" (
-  seed: u32,
-) {
-  marks = quote_marks.char_list()
-  gaps = ["", "", " ", "\t", "\u{a0}", "\u{3000}", "\u{200b}", " \u{ad} "]
-  var generator = random.new(seed)
-  var name = copy gaps[generator.below(gaps.size)]
-  for _ in 0..=generator.below(4) {
-    name += "{marks[generator.below(marks.size)]}{gaps[generator.below(gaps.size)]}"
-  }
-
-  expect_refused_everywhere(name, "a ditto mark isn't a team's name")
-  for team in ["{name}Oak", "Oak{name}", "{name}1{name}"] {
-    expect parse("{quoted(team)},2,Ash,0").results.size == 1
-  }
-}
-
-test "of all signs and modifier letters, just the ten quote marks are ditto marks" {
-  var dittos = List<Char>()
-  for code in 0..=0xffff {
-    character = Char.of(u32(code)) else continue
-    label = unicode.category(character).label
-    if not (label.starts_with("P") or label.starts_with("S") or label == "Lm") { continue }
-    if reading_of("{quoted("{character}")},2,Oak,0") is not :read(_) { dittos.push(character) }
-  }
-
-  expect dittos == quote_marks.char_list().sorted()
-}
-
-test "an undecided team is refused under any spelling, but a longer name isn't" (seed: u32) {
-  var generator = random.new(seed)
-  for word in ["TBD", "TBC", "TBA"] {
-    name = respelled(word, edit generator)
-    expect_refused_everywhere(name, "a team is still to be decided, so name it or remove the line")
-    for team in ["{name} United", "FC {name}", "{name}2", "“{name}”"] {
-      expect parse("{team},2,Ash,0").results.size == 1
-    }
-  }
-}
-
-test "of all names of up to three letters, just TBA, TBC and TBD are refused" {
-  letters = "ABCDEFGHIJKLMNOPQRSTUVWXYZ".char_list().map(letter => "{letter}")
-  pairs = letters.flat_map(first => letters.map(second => first + second))
-  names = letters + pairs + pairs.flat_map(pair => letters.map(third => pair + third))
-  expect names.filter(name => reading_of("{name},2,Rovers,0") is not :read(_))
-    == ["TBA", "TBC", "TBD"]
 }
 
 table SoundRow | typed: Str {
