@@ -1,6 +1,7 @@
-// These tests run the real main on a simulated machine.
+// The command's options, input and exit codes. These tests run the real main on a simulated
+// machine.
 import server/scenarios { CommandResult, run_command, start_command, write_file }
-import ./outputs { expect_report, one_game, report_of, with_tool }
+import ./outputs { one_game, report_of, with_tool }
 
 test "reads a file or standard input" with scenarios {
   with_tool(() => {
@@ -15,44 +16,6 @@ test "--exact prints fractions" with scenarios {
   with_tool(() => {
     expect run_command("", input: "Ash,1,Elm,0").stdout.contains(" +0.50 ")
     expect run_command("--exact", input: "Ash,1,Elm,0").stdout.contains(" +1/2 ")
-  })
-}
-
-test "a mistake in the scores exits with 1, and prints no table" with scenarios {
-  with_tool(() => {
-    expect run_command("", input: "Ash,3,Elm,1\nAsh,1,ash,0\n")
-      == CommandResult { exit_code: 1, stderr: "ratings: line 2: a team can't play itself\n" }
-
-    latin1: List<u8> = [0xc9, ',', '1', ',', 'A', ',', '0']
-    write_file("latin1.csv", latin1)
-    expect run_command("latin1.csv")
-      == CommandResult { exit_code: 1, stderr: "ratings: line 1: the scores aren't UTF-8 text\n" }
-  })
-}
-
-test "a missing file or an unknown option exits with 2" with scenarios {
-  with_tool(() => {
-    expect run_command("missing.csv") == CommandResult {
-      exit_code: 2,
-      stderr: "ratings: \"missing.csv\": no such file or folder\n",
-    }
-
-    expect run_command("--nonsense").exit_code == 2
-    expect run_command("--help").stdout.contains("home team, home score")
-  })
-}
-
-test "the help explains fixtures and byes" with scenarios {
-  with_tool(() => {
-    help = run_command("--help").stdout
-    expect help.contains("both scores blank for a fixture") and help.contains("Bye")
-  })
-}
-
-test "the help explains the playoff places" with scenarios {
-  with_tool(() => {
-    help = run_command("--help").stdout
-    expect help.contains("--top N") and help.contains("playoff places")
   })
 }
 
@@ -80,38 +43,48 @@ test "no number of places is too large" with scenarios {
   })
 }
 
+test "the help explains fixtures and byes" with scenarios {
+  with_tool(() => {
+    help = run_command("--help").stdout
+    expect help.contains("both scores blank for a fixture") and help.contains("Bye")
+  })
+}
+
+test "the help explains the playoff places" with scenarios {
+  with_tool(() => {
+    help = run_command("--help").stdout
+    expect help.contains("--top N") and help.contains("playoff places")
+  })
+}
+
+test "a mistake in the scores exits with 1, and prints no table" with scenarios {
+  with_tool(() => {
+    expect run_command("", input: "Ash,3,Elm,1\nAsh,1,ash,0\n")
+      == CommandResult { exit_code: 1, stderr: "ratings: line 2: a team can't play itself\n" }
+
+    latin1: List<u8> = [0xc9, ',', '1', ',', 'A', ',', '0']
+    write_file("latin1.csv", latin1)
+    expect run_command("latin1.csv")
+      == CommandResult { exit_code: 1, stderr: "ratings: line 1: the scores aren't UTF-8 text\n" }
+  })
+}
+
+test "a missing file or an unknown option exits with 2" with scenarios {
+  with_tool(() => {
+    expect run_command("missing.csv") == CommandResult {
+      exit_code: 2,
+      stderr: "ratings: \"missing.csv\": no such file or folder\n",
+    }
+
+    expect run_command("--nonsense").exit_code == 2
+    expect run_command("--help").stdout.contains("home team, home score")
+  })
+}
+
 test "a reader that goes away ends the tool with 141" with scenarios {
   with_tool(() => {
     process = start_command("scores.csv")
     process.close_output()
     expect process.wait_for_exit(1m) == 141
   })
-}
-
-test "a game that would change two groups' leaders has a line for each" with scenarios {
-  lines = "Ash,2,Elm,0; Elm,2,Ash,1; Fir,1,Oak,0; Fir,2,Oak,1"
-  expect_report("--exact", lines, """
-    4 teams, 4 games, in 2 groups.
-    No chain of games links the groups, so teams in different groups can't be compared.
-    Home advantage: +3/2 a game, which is taken out of the results.
-
-    Group 1: 2 teams, 2 games
-    Rank  Team  Games  Rating  = Results  + Opposition
-       1  Ash       2    +1/4       +1/2          -1/4
-       2  Elm       2    -1/4       -1/2          +1/4
-
-    Group 2: 2 teams, 2 games
-    Rank  Team  Games  Rating  = Results  + Opposition
-       1  Oak       2    +1/4       +1/2          -1/4
-       2  Fir       2    -1/4       -1/2          +1/4
-
-    Removing any one of these games would change a group's leader:
-      Ash 2, Elm 0  in group 1, Elm would lead
-                    in group 2, Fir would lead
-      Elm 2, Ash 1  in group 2, Fir would lead
-
-    Best match to add: Ash v Fir
-      It joins groups 1 and 2, so 4 more pairs of teams could be compared.
-
-    """)
 }

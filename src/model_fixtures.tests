@@ -1,4 +1,5 @@
-// What the report says about fixtures, from the ticket's words and with none of the program's code.
+// What the report says about fixtures, written from the model's answers with none of the program's
+// code.
 import ./model { Ratio, ratio }
 import ./model_report
 import ./scores { Fixture, Result }
