@@ -1,7 +1,7 @@
 import server/scenarios
 import ./outputs { expect_report, report_of, sections_of }
+import ./report { Precision }
 import ./samples { FewPlaces, TypedGames, analysis_in, csv_of, sheet_in }
-import ./report
 
 fn picked(games: Str, places: Places) -> Text {
   solved = analysis_in(games).solved
@@ -308,7 +308,7 @@ test "the playoff places only add their section" (
   places: FewPlaces,
 ) {
   csv = csv_of(games, to_play)
-  precision = each(report.Precision.all)
+  precision = each(Precision.all)
   sections = sections_of(report_of(csv, precision, places))
   others = sections.filter(section => not section.starts_with("Playoff places"))
   expect others.join("\n\n") == report_of(csv, precision)

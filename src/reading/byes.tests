@@ -1,9 +1,9 @@
 // A bye's line is checked as any other is, and then skipped.
 import server/scenarios
 import ../outputs { expect_mistake, expect_report, report_of }
-import ./helpers { reading_of, refused }
 import ../samples { FewPlaces, TypedGame, TypedGames, csv_of, game }
 import ../scores { Fixture, Sheet, parse }
+import ./helpers { reading_of, refused }
 
 table ByeSide | home: Bool | away: Bool {
   at_home     | true       | false

@@ -3,9 +3,9 @@ import random
 import unicode
 import server/scenarios
 import ../outputs { expect_report }
-import ./helpers { Export, reading_of, refused }
 import ../samples { game, results_of }
 import ../scores { parse }
+import ./helpers { Export, reading_of, refused }
 
 const direction_marks = "\u{61c}\u{200e}\u{200f}\u{202a}\u{202b}\u{202c}\u{202d}\u{202e}"
   + "\u{2066}\u{2067}\u{2068}\u{2069}"

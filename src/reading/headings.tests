@@ -2,9 +2,9 @@
 import random
 import server/scenarios { run_command }
 import ../outputs { expect_report, one_game, with_tool }
-import ./helpers { quoted, reading_of, refused, respelled }
 import ../samples { TypedGames, csv_of, game }
 import ../scores { Fixture, Sheet, parse }
+import ./helpers { quoted, reading_of, refused, respelled }
 
 // Every heading, as its cells.
 fn all_headings() -> List<List<Text>> {

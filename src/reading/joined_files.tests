@@ -1,9 +1,9 @@
 // Lines may end in any way, and files may be joined, whichever programs saved them.
 import server/scenarios
 import ../outputs { expect_report }
-import ./helpers { Export, reading_of, refused }
 import ../samples { game, results_of }
 import ../scores { parse }
+import ./helpers { Export, reading_of, refused }
 
 type Exports = List<Export> where it.size <= 4
 

@@ -1,9 +1,9 @@
 // Quotes let a name have commas, and a stray one never loses a game.
 import server/scenarios
 import ../outputs { expect_mistake }
-import ./helpers { reading_of }
 import ../samples { game }
 import ../scores { parse }
+import ./helpers { reading_of }
 
 // Ways to type a name, with its quotes right or wrong.
 table Quoting | typed: Str {

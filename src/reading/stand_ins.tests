@@ -3,8 +3,8 @@ import random
 import unicode
 import server/scenarios
 import ../outputs { expect_mistake }
-import ./helpers { quoted, reading_of, respelled }
 import ../scores { parse }
+import ./helpers { quoted, reading_of, respelled }
 
 // Tries the name on either side of a game, a fixture and a bye, and on both sides at once.
 fn expect_refused_everywhere(name: Str, message: Str) {
