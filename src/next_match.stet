@@ -68,6 +68,7 @@ fn weakest_link(group: Group, at: Size, inverse: Inverse) -> Suggestion? {
     }
 
     for j in i + 1..teams.size {
+      // Until a pair is found, this team has met each one that it's been tried with.
       invariant if weakest is none {
         every b in i + 1..j { met.has((first, teams[b])) }
       }
