@@ -40,8 +40,9 @@ None.
   of cells, each name, a team that plays itself, one blank score, each score, and the venue.
 - Blank rows are skipped wherever they are. No games at all isn't a mistake.
 - Two identical lines are two games.
-- Files may be joined. Byte-order marks are ignored wherever they are, and any line may end in LF,
-  CR LF or CR. An ignored mark between a CR and its LF doesn't make them two line endings.
+- Files may be joined, if each ends its last line. Byte-order marks are ignored wherever they are,
+  and any line may end in LF, CR LF or CR. An ignored mark between a CR and its LF doesn't make them
+  two line endings.
 
 ### Names
 - A tab in a name counts as a space, and so does a line break in a quoted name.
@@ -53,7 +54,8 @@ None.
 ### Tables and leaders
 - There's one home advantage for the whole league. So a game in one group can move the ratings, and
   even the leader, of another.
-- The home advantage may be negative. If the schedule can't reveal one, margins are taken as they are.
+- The home advantage may be negative. If the schedule can't reveal one, margins are taken as they
+  are.
 - Groups are listed from the largest down, and then by name, and never by strength.
 - Rounding takes a half away from zero. If it makes two ratings with different ranks look the same,
   the report says so.
@@ -65,7 +67,8 @@ None.
   entered twice is listed once, as "any one of 2".
 
 ### The best match and the fixtures
-- How weakly two teams are linked is their effective resistance, with each game as a wire of one ohm.
+- How weakly two teams are linked is their effective resistance, with each game as a wire of one
+  ohm.
 - With one group, the best match is between the two most weakly linked teams that haven't met at any
   venue. The scores play no part in it, and it doesn't say who should host.
 - Of the matches or fixtures that would let the most pairs of teams be compared, the best is the one

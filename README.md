@@ -1,19 +1,25 @@
 # ratings
 
-Rates the teams of an unfinished league from their score margins, in exact fractions. It prints the
-table, the single games whose removal would change the leader, and the unplayed match that would
-best connect the league. Teams with no chain of games between them get separate tables. If the
-sheet lists the games still to play, it predicts their margins and says which is best to play next.
-It can also name the teams in the playoff places.
+`ratings` is a command for the organizer of an amateur league whose teams have played different
+opponents and different numbers of games. It finds the ratings that best match the score margins,
+in exact fractions, and prints a table. It also lists the single games whose removal would change
+the leader, and suggests the unplayed match that would best connect the league. Teams with no chain
+of games between them are never compared, so they get separate tables.
+
+It can also name the teams in the playoff places. If the sheet lists the games still to play, it
+predicts their margins and says which is best to play next.
 
 ## Running it
 
+Build it from the top of this project, and give it the scores in a file or on standard input. It
+prints figures to two decimal places, or as fractions if you add `--exact`.
+
     stet release -o out/ratings
     out/ratings examples/league.csv
-    out/ratings --exact < examples/league.csv    # fractions, in place of two decimal places
+    out/ratings --exact < examples/league.csv
 
 The scores are CSV, with a line for each game. The heading is optional. Add `neutral` if neither
-team was at home, and put quotes around a name that has a comma.
+team was at home, and put quotes around a name that has a comma. This is examples/league.csv:
 
     home, home score, away, away score, venue
     Otters, 4, Badgers, 0
@@ -56,10 +62,18 @@ For those, it prints:
     Best match to add: Otters v Wrens
       It joins groups 1 and 2, so 15 more pairs of teams could be compared.
 
-It exits with 1 for a mistake in the scores, 2 for a wrong option or a file that it can't read, and
-3 if it couldn't write the report. If the reader of a pipe goes away, it stops quietly with 141. On
-four cores, 200 teams with 3,000 games take about a second, and 600 teams with 4,000 games take
-about 45 seconds. Adding 3,000 fixtures to the first takes less than a tenth of a second more.
+## Reading the table
+
+A game's margin is predicted as the home team's rating, minus the away team's, plus the home
+advantage. The ratings and the advantage are those with the least sum of squared errors.
+
+- **Results** is the team's average margin, with the home advantage taken out.
+- **Opposition** is the average rating of the teams that it faced, counting each game.
+- **Rating** is exactly their sum, though the rounded figures may be 0.01 apart. A rank such as `=2`
+  is an exact tie. Tied teams are in order of names, and the next ranks are skipped, as in 1, 1, 3.
+
+A schedule reveals a home advantage once it has a loop of games whose venues don't cancel out, such
+as a return match. One loop is enough, so early in a season the figure can be far off.
 
 ## Playoff places
 
@@ -135,6 +149,10 @@ one whose teams are most weakly linked, whether or not they've met.
 
 ## Headings and mistakes
 
+A mistake stops the run with its line number, and no report. If quotes make a row run over several
+lines, as a missing closing quote does, the row's first line is named. If the scores aren't UTF-8,
+that comes before any other mistake, and the line of the first bad byte is named.
+
 The words in this section are compared as teams' names are, so case doesn't matter. A row is a
 heading, and is skipped wherever it is, just if its cells are:
 
@@ -156,10 +174,6 @@ Two kinds of name are mistakes, on either side of a game, a fixture or a bye:
 - **`TBD`, `TBC` or `TBA`,** even on both sides. Name the team, or remove the line. `TBD United` is
   a team.
 
-A mistake stops the run with its line number, and no report. If quotes make a row run over several
-lines, as a missing closing quote does, the row's first line is named. If the scores aren't UTF-8,
-that comes before any other mistake, and the line of the first bad byte is named.
-
 ## Which names are one team
 
 These differences are ignored, both in telling teams apart and in putting them in order:
@@ -178,78 +192,84 @@ fixtures if it has no games.
 Text direction marks, which can come with pasted text, are ignored wherever they are in the scores,
 and are never printed. They are U+061C, U+200E, U+200F, U+202A to U+202E, and U+2066 to U+2069.
 
-## Reading the table
+## Exit codes and speed
 
-A game's margin is predicted as the home team's rating, minus the away team's, plus the home
-advantage. The ratings and the advantage are those with the least sum of squared errors.
+It exits with 1 for a mistake in the scores, 2 for a wrong option or a file that it can't read, and
+3 if it couldn't write the report. If the reader of a pipe goes away, it stops quietly with 141.
 
-- **Results** is the team's average margin, with the home advantage taken out.
-- **Opposition** is the average rating of the teams that it faced, counting each game.
-- **Rating** is exactly their sum, though the rounded figures may be 0.01 apart. A rank such as `=2`
-  is an exact tie. Tied teams are in order of names, and the next ranks are skipped, as in 1, 1, 3.
+On four cores, 200 teams with 3,000 games take about a second, and 600 teams with 4,000 games take
+about 45 seconds. Adding 3,000 fixtures to the first takes less than a tenth of a second more.
 
-A schedule reveals a home advantage once it has a loop of games whose venues don't cancel out, such
-as a return match. One loop is enough, so early in a season the figure can be far off.
+## What's proved, and what's only tested
 
-## What's proved, checked and tested
+A proof covers every input, while a test covers only those that it tries. The proofs are about the
+answers that the program works out, and hold whenever it prints a report.
 
-The proofs are about the answers that the program works out, and hold whenever it prints a report.
-The steps before and after that are only tested:
+### Checked on every run
 
-- Reading the scores and the N of `--top`, apart from what's under **Names** below. That includes
-  skipping headings and byes, and the line that's named for a mistake.
-- Deciding which spellings are one team, and which of them is shown.
-- Writing the answers out as text, apart from what's under **Printing** below. So it's proved which
-  teams get the playoff places, but only tested that the printed line names them. The same goes for
-  the home advantage, the games listed, the best match and the fixtures.
+The ratings and the home advantage are checked on every run, which stops with no table if the check
+fails. It's proved that if the check passes:
 
-Proved:
+- Each group's ratings sum to zero, and no other ratings and home advantage fit the margins better.
+- A home advantage is given when, and only when, the schedule can tell it apart from the teams'
+  strength. If one is given, no other home advantage fits as well.
+
+### Proved
 
 - **Names.** No game or fixture that's read has a team that the program recognizes as a ditto mark,
-  TBD, TBC or TBA. Recognizing them in every spelling, accepting other names, and refusing them on a
-  bye's line are only tested.
+  TBD, TBC or TBA.
 - **Groups.** A chain of games links every two teams in a group. No team is listed twice, in one
   group or in two. Every game that was read is counted once, with its teams, scores and venue.
 - **Tables.** A group's table has each of its teams once, in order of rank. A team's rank is one
   more than the number of teams in its group with a higher exact rating. Results and opposition are
-  the averages described above, and add up to the rating. The order of tied teams is only tested,
-  here and in the playoff places.
+  the averages described above, and add up to the rating.
 - **Printing.** The report has a section for each group. Before a table is laid out as text, each
   rank, name and figure is in the right column. Putting a fraction in lowest terms keeps its value,
   and rounding finds the nearest hundredth.
 - **Order.** Reordering the games and the fixtures doesn't change the report.
+- **Parts of the search for games that would change a leader.** It starts from the teams that the
+  tables rank first, tries every game in a group, and notices any difference in who leads.
+- **The best match.** With one group, it's between two teams that haven't met, and one is found
+  unless every two have met. With several groups, it joins the two largest.
 - **Playoff places, with one group.** The teams picked are exactly those with fewer than N teams
   rated above them, each once and best first. So no team is picked while an equal or better one is
   left out. A tie is found when, and only when, more than N are picked. It has the right teams and
   the right number of places.
 - **Playoff places, with several groups.** Every rated team is picked if there's a place for each,
-  and otherwise nobody is. The lists by group are only tested.
+  and otherwise nobody is.
 - **`--top` only adds its section.** The rest of the report is the same, byte for byte.
-- **The best match.** With one group, it's between two teams that haven't met, and one is found
-  unless every two have met. With several groups, it joins the two largest. That it's the best such
-  match is only tested.
 - **Fixtures aren't games.** The report begins with exactly what the played games alone would give.
 - **The list of fixtures.** Every fixture that was read is listed once, with the right number of
-  repeats. A rated team has the same name there as in its table. The list's order, the list of
-  unrated teams, the number of groups to come and "It's already a fixture" are only tested.
+  repeats. A rated team has the same name there as in its table.
 - **Predictions.** A fixture gets a margin when, and only when, its teams are in the same group. The
   margin is exactly the home team's rating minus the away team's, plus any home advantage unless the
   venue is neutral.
 - **The best fixture.** It's one of those listed, and no other would let more pairs of teams be
-  compared. The choice among equals is only tested, and that includes finding the most weakly linked
-  teams when no fixture joins two groups.
+  compared.
 
-**The list of games that would change a leader is tested, and not proved.** Parts of the search are
-proved: it starts from the teams that the tables rank first, tries every game in a group, and
-notices any difference in who leads. Working out the ratings and groups without a game, and putting
-the list together, are only tested.
+### Only tested
 
-**The ratings and the home advantage are checked on every run,** which stops with no table if the
-check fails. That the check never fails is only tested. It's proved that if it passes:
+- **Reading.** Reading the scores and the N of `--top` is only tested. That includes skipping
+  headings and byes, and the line that's named for a mistake.
+- **Names.** Tests alone show which spellings are one team, and which of them is shown. They also
+  show that ditto marks, TBD, TBC and TBA are recognized in every spelling, that they're refused on
+  a bye's line, and that other names are accepted.
+- **The check of the ratings.** That it never fails is only tested.
+- **The games that would change a leader.** The list is tested, and not proved. No proof covers
+  working out the ratings and groups without a game, or putting the list together.
+- **The order of lists.** The order of the groups, of tied teams in a table or in the playoff
+  places, and of the fixtures is only tested.
+- **The best match and the best fixture.** That the match is the best of those allowed above is only
+  tested. So is the choice among fixtures that would let equally many pairs be compared, which
+  includes finding the most weakly linked teams when no fixture joins two groups.
+- **The shorter parts of the report.** The playoff lists by group, the list of unrated teams, the
+  number of groups to come and "It's already a fixture" are only tested.
+- **The printed words.** Writing the answers out as text is only tested, apart from what's under
+  **Printing** above. So it's proved which teams get the playoff places, but only tested that the
+  printed line names them. The same goes for the home advantage, the games listed, the best match
+  and the fixtures.
 
-- Each group's ratings sum to zero, and no other ratings and home advantage fit the margins better.
-- A home advantage is given when, and only when, the schedule can tell it apart from the teams'
-  strength. If one is given, no other home advantage fits as well.
+### How it's tested
 
 The tests compare the whole report, apart from its padding, with that of a slow model that solves
 the textbook's equations and deletes each game in turn. They use generated leagues of up to 7 teams,
@@ -259,3 +279,17 @@ undecided teams, direction marks, stray quotes and joined files. Each kind of mi
 generated rows, to check the line that's named. The padding is tested on examples. The scripts in
 test/ run the built program on the reports above, on large leagues, and for exit codes 0 to 3. They
 also check that 3,000 fixtures at most double the time for 200 teams with 3,000 games.
+
+## Working on the code
+
+`stet prove` proves the claims, and `stet test --scripts` runs the tests. NOTES.md has the rules
+that must always hold, and the finer rules that this page leaves out.
+
+A run starts in src/main.stet. scores.stet reads the sheet, by the rules for names in
+team_names.stet. analysis.stet splits the league into groups, solves it and checks the answer.
+report.stet asks a module for each answer, such as pivotal.stet for the games that would change a
+leader, and puts it into words. The longer proofs are in src/proofs/.
+
+A module's tests are beside it, and src/reading/ has a file of tests for each rule of reading a
+sheet. The slow model is in the files whose names start with `model`, and the tests' shared helpers
+are in samples.tests and outputs.tests.
